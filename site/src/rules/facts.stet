@@ -1,0 +1,77 @@
+// Everything that can be true in the town of Santa Seca on the night of the flood.
+
+// Each thing is in one state, and so in one place, at a time. The two rivals count as one thing,
+// since neither will let the other out of sight.
+pub table Thing | label: Str {
+  river         | "the river"
+  palm          | "the palm"
+  bell          | "the bell"
+  rockets       | "the fireworks"
+  dough         | "the dough"
+  mayor         | "the mayor"
+  piano         | "the piano"
+  goat          | "the goat"
+  car           | "the car"
+  rivals        | "Inés and Bruno"
+  bees          | "the bees"
+  child         | "Pip"
+}
+
+// An ordinary fact is true on any evening. An odd one has to be explained. A mishap is the sort of
+// thing that just happens, and a tale is allowed one.
+pub type Kind = ordinary | odd | mishap
+
+pub table Fact     | thing: Thing | kind: Kind | sentence: Str {
+  piano_in_hall    | :piano       | :ordinary  | "The piano is in the dance hall"
+  piano_in_square  | :piano       | :odd       | "The piano is out in the square"
+  piano_afloat     | :piano       | :odd       | "The piano is afloat"
+  piano_in_palm    | :piano       | :odd       | "A piano is in the palm tree"
+  goat_penned      | :goat        | :ordinary  | "The goat is in her pen"
+  goat_loose       | :goat        | :odd       | "The goat is loose in the square"
+  goat_in_belfry   | :goat        | :odd       | "The goat is up the bell tower"
+  goat_adrift      | :goat        | :odd       | "The goat is adrift in a tub"
+  goat_in_palm     | :goat        | :odd       | "The goat is up the palm tree"
+  goat_in_car      | :goat        | :odd       | "A goat is in the mayor’s car"
+  rivals_at_home   | :rivals      | :ordinary  | "The enemies are at home"
+  quarrel          | :rivals      | :odd       | "The enemies are arguing in the square"
+  rivals_in_belfry | :rivals      | :odd       | "The enemies are up the bell tower"
+  rivals_adrift    | :rivals      | :odd       | "The enemies are in the river"
+  rivals_in_dough  | :rivals      | :odd       | "The enemies are stuck in dough"
+  engaged          | :rivals      | :odd       | "Two enemies are engaged"
+  car_parked       | :car         | :ordinary  | "The car is parked on the hill"
+  car_rolling      | :car         | :odd       | "The car is rolling downhill"
+  car_afloat       | :car         | :odd       | "The car is afloat"
+  car_on_bank      | :car         | :odd       | "The car is stuck on the riverbank"
+  mayor_asleep     | :mayor       | :ordinary  | "The mayor is asleep on his terrace"
+  mayor_awake      | :mayor       | :odd       | "The mayor is actually awake"
+  mayor_in_square  | :mayor       | :odd       | "The mayor is in the square"
+  mayor_at_dam     | :mayor       | :odd       | "The mayor is up at the dam"
+  mayor_on_bank    | :mayor       | :odd       | "The mayor is on the riverbank"
+  palm_upright     | :palm        | :ordinary  | "The palm is standing quietly"
+  palm_bent        | :palm        | :odd       | "The palm is bent double"
+  palm_sprung      | :palm        | :odd       | "The palm has sprung back"
+  river_dry        | :river       | :ordinary  | "The riverbed is dry"
+  flood            | :river       | :odd       | "The river is in flood"
+  bell_silent      | :bell        | :ordinary  | "The bell is silent"
+  bell_ringing     | :bell        | :odd       | "The bell is ringing"
+  bees_in_hive     | :bees        | :ordinary  | "The bees are in their hive"
+  swarm            | :bees        | :odd       | "The bees are swarming"
+  rockets_crated   | :rockets     | :ordinary  | "The fireworks are in their crate"
+  fireworks        | :rockets     | :odd       | "The fireworks are going off"
+  dough_in_bowl    | :dough       | :ordinary  | "The dough is in its bowl"
+  dough_loose      | :dough       | :odd       | "A giant dough is at large"
+  sandwich         | :child       | :mishap    | "Pip drops a jam sandwich"
+  kite             | :child       | :mishap    | "Pip lets go of a kite"
+  ball             | :child       | :mishap    | "Pip miskicks a ball"
+  sneeze           | :child       | :mishap    | "Pip sneezes"
+}
+
+// These are the facts of the opening picture, which every tale has to end with.
+pub const morning: List<Fact> = [:piano_in_palm, :goat_in_car, :engaged]
+
+test "each thing but Pip has exactly one place to be on an ordinary evening" {
+  for thing in Thing.all {
+    usual = Fact.all.count(fact => fact.thing == thing and fact.kind == :ordinary)
+    expect usual == if thing == :child { 0 } else { 1 }
+  }
+}
