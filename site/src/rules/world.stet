@@ -1,0 +1,85 @@
+// The state of the town, and how a timeline plays forward from the evening.
+import ./events { Event }
+import ./facts { Fact, morning }
+import ./timeline { holds_after, is_explained, is_needed, makes_sense, sole_mishap }
+
+pub type World { pub readonly facts: List<Fact> }
+
+// An ordinary evening, on which nothing has gone wrong.
+pub fn World.new() -> World {
+  claim every fact: Fact { result.has(fact) == (fact.kind == :ordinary) }
+
+  World { facts: Fact.all.filter(fact => fact.kind == :ordinary) }
+}
+
+pub fn World.has(self, fact: Fact) -> Bool { @facts.has(fact) }
+
+// Each of the new facts replaces whatever was true of its thing.
+pub fn World.given(self, news: [Fact]) -> World {
+  claim every fact: Fact {
+    result.has(fact)
+      == if news.any(new => new.thing == fact.thing) { news.has(fact) } else { @has(fact) }
+  }
+
+  var facts = @facts.filter(fact => not news.any(new => new.thing == fact.thing))
+  facts.extend(news)
+  World { facts }
+}
+
+// Returns the world just before each event, and then the world in the morning.
+pub fn play_forward(timeline: [Event], mishap: Fact) -> List<World> {
+  proved require makes_sense(timeline) and sole_mishap(timeline) == mishap
+  claim result.size == timeline.size + 1
+
+  // It starts from an ordinary evening and one mishap, and only the events change anything.
+  claim every fact: Fact {
+    result[0].has(fact) == (fact.kind == :ordinary or fact == mishap)
+  }
+
+  claim every i in 0..timeline.size { result[i + 1] == result[i].given(timeline[i].makes) }
+
+  // Each event's requirements are met beforehand, and it ends in the opening picture.
+  claim every i in 0..timeline.size {
+    every fact in timeline[i].needs { result[i].has(fact) }
+  }
+
+  claim every fact in morning { result[timeline.size].has(fact) }
+
+  proof is_never_undone(mishap)
+  proof needs_hold(timeline, mishap)
+  var worlds: List<World> = [World().given([mishap])]
+  for i, event in timeline {
+    invariant worlds.size == i + 1
+    invariant every j in 0..i { worlds[j + 1] == worlds[j].given(timeline[j].makes) }
+    invariant every j in 0..=i {
+      every fact: Fact {
+        worlds[j].has(fact) == (fact == mishap or holds_after(timeline, j, fact))
+      }
+    }
+
+    worlds.push(worlds[i].given(event.makes))
+  }
+
+  worlds
+}
+
+proof fn is_never_undone(mishap: Fact) {
+  require mishap.kind == :mishap
+  claim every event: Event { not event.changes(mishap.thing) }
+}
+
+// With no other loose end, nothing but the mishap is left on trust.
+proof fn needs_hold(timeline: [Event], mishap: Fact) {
+  require makes_sense(timeline) and sole_mishap(timeline) == mishap
+  claim every i in 0..timeline.size {
+    every fact in timeline[i].needs { fact == mishap or holds_after(timeline, i, fact) }
+  }
+
+  prove every i in 0..timeline.size {
+    every fact in timeline[i].needs { is_needed(timeline, fact) }
+  }
+
+  prove every i in 0..timeline.size {
+    every fact in timeline[i].needs { fact == mishap or is_explained(timeline, fact) }
+  }
+}
