@@ -1,0 +1,91 @@
+// Whether a cause fits with those already chosen, and whether they can still add up to a whole
+// night. This only proposes timelines, and tale.stet checks each one before it's used.
+import ./events { Event, causes_of }
+import ./facts { Fact, Thing }
+import ./timeline { is_explained, loose_ends }
+
+// Why a cause isn't offered.
+pub type Misfit =
+  | own_cause
+  | two_places(Thing, Event)
+  | already_explained(Fact)
+  | out_of_order
+  | second_mishap
+  | dead_end
+
+// Whether the event starts from the fact and leaves it untrue.
+fn uses_up(event: Event, fact: Fact) -> Bool { event.needs.has(fact) and event.changes(fact.thing) }
+
+// An event comes before what it causes, and before anything that takes away what it needs.
+fn must_precede(first: Event, second: Event) -> Bool {
+  first != second and (first.causes(second) or first.needs.any(fact => uses_up(second, fact)))
+}
+
+// Whether a chain of links leads from `start`, through the events, back to `start`.
+fn closes_loop(events: [Event], start: Event, is_linked: fn(Event, Event) -> Bool) -> Bool {
+  var unvisited: List<Event> = copy events, frontier: List<Event> = [start]
+  while frontier.pop() is some(event) {
+    if is_linked(event, start) { return true }
+    next = unvisited.filter(other => is_linked(event, other))
+    unvisited.retain(other => not next.has(other))
+    frontier.append(next)
+  }
+
+  false
+}
+
+fn mishap_of(event: Event) -> Fact? { event.needs.first_where(fact => fact.kind == :mishap) }
+
+// Returns how the cause contradicts the chosen events, without looking any further back.
+pub fn clash(chosen: [Event], cause: Event) -> Misfit? {
+  if closes_loop(chosen, cause, (a, b) => a.causes(b)) { return :own_cause }
+  for fact in cause.needs.filter(need => cause.changes(need.thing)) {
+    if chosen.first_where(event => uses_up(event, fact)) is some(other) {
+      return :two_places(fact.thing, other)
+    }
+  }
+
+  for fact in cause.makes {
+    if is_explained(chosen, fact) { return :already_explained(fact) }
+  }
+
+  if closes_loop(chosen, cause, must_precede) { return :out_of_order }
+  mishap = try mishap_of(cause)
+  if chosen.filter_map(mishap_of).any(other => other != mishap) { :second_mishap } else { none }
+}
+
+// Returns a whole night that includes the chosen events, earliest first, if there is one. They
+// must not clash with each other.
+pub fn find_whole_night(chosen: [Event]) -> List<Event>? {
+  choices = loose_ends(chosen)
+    .filter(fact => fact.kind == :odd)
+    .map(fact => causes_of(fact).filter(cause => clash(chosen, cause) is none))
+
+  // Starting with the loose end that has the fewest causes finds a dead end soonest.
+  fewest = choices.min_by(causes => causes.size) else return in_time_order(chosen)
+  for cause in fewest {
+    if find_whole_night(chosen + [cause]) is some(night) { return night }
+  }
+
+  none
+}
+
+// The order is built from the morning backward. Where it's free, the piano is kept for last, and
+// otherwise a cause goes right before its effect, so that the telling follows one thread at a time.
+fn in_time_order(events: [Event]) -> List<Event> {
+  var waiting: List<Event> = copy events, later = List<Event>()
+  while not waiting.is_empty() {
+    ready = waiting.filter(event => not waiting.any(other => must_precede(event, other)))
+    latest = ready.min_by(
+      event => (
+        not event.makes.has(:piano_in_palm),
+        later.find_where(effect => event.causes(effect)) else -1,
+      )
+    ) else panic("events that don't clash can be put in order")
+
+    waiting.retain(event => event != latest)
+    later.insert(0, latest)
+  }
+
+  later
+}

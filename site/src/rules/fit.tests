@@ -1,0 +1,39 @@
+import ./samples { kite_night }
+import ./timeline { makes_sense, sole_mishap }
+
+test "a cause can't be brought about by its own effect, directly or at a distance" {
+  expect clash([:floating_gate], :sluice_rope) == :own_cause
+  expect clash([:floating_gate, :bunting], :cloudburst) == :own_cause
+  expect clash([:picnic, :bunting], :cloudburst) is none
+}
+
+test "the goat can't go from the square both to the car and down the river" {
+  expect clash([:speech], :sluice_rope) == :two_places(:goat, :speech)
+  expect clash([:speech], :bell_rope) is none
+}
+
+test "a fact isn't brought about twice" {
+  expect clash([:misheard], :life_raft) == :already_explained(:engaged)
+}
+
+test "the palm can't be bent before an event that needs it upright" {
+  // The eviction needs the car on the bank, and the tow rope would bend the palm to get it there.
+  expect clash([:eviction], :tow_rope) == :out_of_order
+  expect clash([:eviction], :inspection) is none
+}
+
+test "there's only one mishap, though it may set off several things" {
+  expect clash([:picnic], :own_goal) == :second_mishap
+  expect clash([:picnic], :jam) is none
+}
+
+test "the events of a whole night are put back in order, with the piano last" {
+  night = find_whole_night(kite_night.reversed()) else panic("no night")
+  expect night.size == kite_night.size and night.last() == :life_raft
+  expect makes_sense(night) and sole_mishap(night) == :kite
+}
+
+test "causes that don't clash may still have no night behind them" {
+  expect clash([:duet], :eviction) is none
+  expect find_whole_night([:duet, :eviction]) is none
+}
