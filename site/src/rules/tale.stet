@@ -1,0 +1,87 @@
+// The player's account of the night, which grows backward from the morning one cause at a time.
+import ./events { Event, causes_of }
+import ./facts { Fact }
+import ./fit { Misfit, clash, find_whole_night }
+import ./timeline { is_loose, makes_sense, sole_mishap }
+import ./world { World, play_forward }
+
+pub type Tale {
+  pub readonly choices: List<Event>,  // In the order that they were chosen.
+  pub readonly events: List<Event>,   // In the order that they happened.
+  way_out: List<Event>,               // One way to finish the tale.
+}
+  claim makes_sense(@events)
+  claim every event: Event { @events.has(event) == @choices.has(event) }
+  // Whatever the player has chosen is part of some whole night.
+  claim is_whole_night(@way_out) and every event in @choices { @way_out.has(event) }
+
+fn is_whole_night(night: [Event]) -> Bool { makes_sense(night) and sole_mishap(night) is not none }
+
+// The search isn't proved, so what it finds is checked here.
+fn tale_of(choices: [Event]) -> Tale? {
+  claim if result is some(tale) { tale.choices == choices }
+
+  way_out = try find_whole_night(choices)
+  in_order = way_out.filter(event => choices.has(event))
+  if not is_whole_night(way_out) or not makes_sense(in_order) { return none }
+  if not choices.all(event => way_out.has(event)) { return none }
+  Tale { choices, events: in_order, way_out }
+}
+
+// The morning, with nothing explained.
+pub fn Tale.new() -> Tale { tale_of([]) else panic("the morning has an explanation") }
+
+pub fn Tale.loose_ends(self) -> List<Fact> { timeline.loose_ends(@events) }
+
+// The loose ends that the cause would account for.
+pub fn Tale.explained_by(self, cause: Event) -> List<Fact> {
+  cause.makes.filter(fact => is_loose(@events, fact))
+}
+
+// The loose ends that the cause would add.
+pub fn Tale.raised_by(self, cause: Event) -> List<Fact> {
+  cause.needs.filter(
+    fact => not timeline.is_explained(@events, fact) and not is_loose(@events, fact)
+  )
+}
+
+// Returns the tale with one more cause, or none if that explains nothing or doesn't fit.
+pub fn Tale.with_cause(self, cause: Event) -> Tale? {
+  claim if result is some(longer) {
+    longer.choices == @choices + [cause] and any fact in cause.makes { is_loose(@events, fact) }
+  }
+
+  if @explained_by(cause).is_empty() or clash(@choices, cause) is not none { return none }
+  tale_of(copy @choices + [cause])
+}
+
+// The causes to offer for a loose end.
+pub fn Tale.offers(self, fact: Fact) -> List<Event> {
+  claim every cause in result { cause.makes.has(fact) and @with_cause(cause) is not none }
+
+  causes_of(fact).filter(cause => @with_cause(cause) is not none)
+}
+
+// The other causes of a loose end, each with the reason why it isn't offered.
+pub fn Tale.ruled_out(self, fact: Fact) -> List<(Event, Misfit)> {
+  causes_of(fact)
+    .filter(cause => @with_cause(cause) is none)
+    .map(cause => (cause, clash(@choices, cause) else :dead_end))
+}
+
+// The mishap that explains everything, once the tale is finished.
+pub fn Tale.mishap(self) -> Fact? { sole_mishap(@events) }
+
+// The world before each event of a finished tale, and then in the morning.
+pub fn Tale.played_forward(self) -> List<World>? {
+  claim (result is none) == (@mishap() is none)
+
+  play_forward(@events, try @mishap())
+}
+
+// Makes the choices one after another, and returns none if any of them wouldn't be offered.
+pub fn retell(choices: [Event]) -> Tale? {
+  var tale = Tale()
+  for cause in choices { tale = try tale.with_cause(cause) }
+  tale
+}

@@ -1,0 +1,62 @@
+import ./facts { morning }
+import ./samples { kite_night }
+
+fn told(choices: [Event]) -> Tale { retell(choices) else panic("these choices are refused") }
+
+test "every cause of the morning's facts is on offer at first" {
+  expect Tale().loose_ends() == morning
+  for fact in morning { expect Tale().offers(fact) == causes_of(fact) }
+}
+
+test "a clever cause accounts for two facts" {
+  expect Tale().explained_by(:life_raft) == [:piano_in_palm, :engaged]
+  expect Tale().raised_by(:life_raft) == [:piano_afloat, :rivals_adrift]
+}
+
+test "a need that's already loose or explained isn't raised again" {
+  expect told([:high_water]).raised_by(:last_dance) == []
+  expect told([:high_water, :cloudburst]).raised_by(:shunt) == [:piano_in_square, :car_rolling]
+}
+
+test "a cause is refused if it explains nothing, or has been chosen already" {
+  expect retell([:picnic]) is none
+  expect retell([:speech, :speech]) is none
+}
+
+test "what isn't offered is given a reason" {
+  tale = told([:speech, :floating_gate])
+  expect tale.offers(:flood) == [:cloudburst, :fire_drill, :top_note]
+  expect tale.ruled_out(:flood) == [(:sluice_rope, :own_cause)]
+  expect told([:duet]).ruled_out(:goat_in_car).has((:eviction, :dead_end))
+}
+
+test "a tale plays forward only when its last odd fact is explained" {
+  backward = kite_night.reversed()
+  expect told(backward[..7]).played_forward() is none
+  expect told(backward).mishap() == :kite
+  expect told(backward).played_forward()?.size == 9
+}
+
+test "however someone plays, every odd fact has a cause, and it ends in a flood and the morning" (
+  dice: [u8; 40],
+) {
+  set_time_limit(120s)
+  var tale = Tale()
+  while tale.mishap() is none {
+    options = tale.loose_ends().filter(fact => fact.kind == :odd).map(fact => tale.offers(fact))
+    expect options.all(causes => not causes.is_empty())
+    turn = tale.choices.size
+    causes = options[Int(dice[2 * turn]) % options.size]
+    tale = tale.with_cause(causes[Int(dice[2 * turn + 1]) % causes.size]) else panic("refused")
+  }
+
+  // This is a second way to play forward, with one slot for each thing.
+  var town = Map.of(World().facts, fact => (fact.thing, fact))
+  town[:child] = tale.mishap() else panic("unfinished")
+  for event in tale.events {
+    expect event.needs.all(fact => town.get(fact.thing) == fact)
+    for fact in event.makes { town[fact.thing] = fact }
+  }
+
+  expect (morning + [Fact.flood, Fact.car_on_bank]).all(fact => town.get(fact.thing) == fact)
+}
