@@ -1,13 +1,14 @@
 import ./art/picture { Picture }
-import ./art/shot { morning_shot }
+import ./art/shot { tableau }
 import ./art/town { SharedScenery }
+import ./rules/facts { morning }
 
 view Page() {
   <main>
     <SharedScenery/>
     <h1>"How the Piano Got There"</h1>
     <div class="stage">
-      <Picture shot={morning_shot()} role="img" aria-label="The morning after the flood"/>
+      <Picture shot={tableau(morning)} role="img" aria-label="The morning after the flood"/>
     </div>
   </main>
 }

@@ -69,3 +69,37 @@ view Face(mood: Mood, skin: Literal) {
     }
   </g>
 }
+
+// He wears his sash and his top hat even with a nightshirt.
+pub view Mayor(is_asleep: Bool) {
+  if is_asleep {
+    <path stroke="#9a6b3f" stroke-width="9" d="M-76-76L50 0M-60 0L-20-40"/>
+    <path
+      class="pulsing"
+      stroke="#fffdf6"
+      stroke-width="5"
+      d="M-40-150h16l-16 18h16M-10-186h24l-24 26h24"
+    />
+  }
+  <g transform={if is_asleep { "translate(62 -16) rotate(-58)" }}>
+    <path stroke="#c8452f" stroke-width="8" d="M-12-16V-3h10M12-16V-3h10"/>
+    <path stroke-width="6" d="M-22-86q-26 0-24-26M22-86q26 0 24-26"/>
+    <path fill="#e9eef7" d="M-14-98H14Q46-64 32-16H-32Q-46-64-14-98z"/>
+    <path fill="#d6452f" d="M-22-90L-10-98L36-44L32-28z"/>
+    <circle cx="24" cy="-46" r="7" fill="#f4c24f" stroke-width="2"/>
+    <circle cy="-114" r="20" fill="#f0b294"/>
+    <path fill="#fffdf6" stroke-width="2" d="M-10-101q14-20 28 0z"/>
+    <path d={if is_asleep { "M-7-118h6M8-118h6" } else { "M-3-121v3M11-121v3" }}/>
+    <path fill="#453a55" d="M-26-130H26M-15-130L-18-168H18L15-130z"/>
+  </g>
+}
+
+pub view Pip() {
+  <path stroke-width="6" d="M-8-26V-2h-6M8-26V-2h6M-14-62q-18-2-20-20M14-62q18-2 20-20"/>
+  <path fill="#3f7f86" d="M-16-40H16V-22H-16z"/>
+  <path fill="#fffdf6" d="M-12-70H12L17-38H-17z"/>
+  <path stroke="#d6452f" stroke-width="4" d="M-10-60H10M-12-48H12"/>
+  <path fill="#33263a" d="M-18-94a9 9 0 1 1 4-8M18-94a9 9 0 1 0-4-8"/>
+  <circle cy="-87" r="19" fill="#c98a5e"/>
+  <path fill="#33263a" d="M-18-92Q0-122 18-92Q0-102-18-92zM-7-88v1M7-88v1M0-79a2 3 0 1 0 1 0z"/>
+}

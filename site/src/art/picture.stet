@@ -1,40 +1,89 @@
 // Draws a shot. When the shot changes, CSS carries everything to its new place.
 import ../rules/facts { Fact }
-import ./people { Rivals }
+import ./camera { stage_height, stage_width }
+import ./marks { Pose }
+import ./people { Mayor, Pip, Rivals }
 import ./props
-import ./shot { Pose, Shot }
+import ./shot { Shot, is_afloat, pip }
 import ./town
 
 pub view Picture(shot: Shot, ...svg) {
-  <svg class="picture light-{shot.light.name}" viewBox="0 0 1600 900" ...>
-    <town.Sky/>
-    <use href="#town"/>
-    <town.Puddles/>
-    <town.Nightfall/>
-    <town.Flood is_up={shot.poses.any(pose => pose.fact == :flood)}/>
-    for pose in shot.poses key pose.fact.thing { <Actor pose={pose}/> }
+  camera = shot.camera
+  <svg class="picture light-{shot.light.name}" viewBox="0 0 {stage_width} {stage_height}" ...>
+    <g
+      class="camera"
+      style.transform="scale({camera.zoom()}) translate({-camera.left}px, {-camera.top}px)"
+    >
+      <town.Sky/>
+      <use href="#town"/>
+      <town.Puddles/>
+      <town.Nightfall/>
+      <town.Flood is_up={shot.is_flooded()}/>
+      if shot.poses.any(pose => pose.fact.kind == :mishap) {
+        <g class="actor" transform="translate({pip.x} {pip.y}) scale(1.1)"><Pip/></g>
+      }
+      // A thing keeps its element from shot to shot, and a tableau may show it more than once.
+      for i, pose in shot.poses key (pose.fact.thing, earlier_appearances(shot.poses, i)) {
+        <Actor pose={pose}/>
+      }
+    </g>
   </svg>
 }
 
+fn earlier_appearances(poses: [Pose], index: Int) -> Int {
+  poses[..index].count(pose => pose.fact.thing == poses[index].fact.thing)
+}
+
 view Actor(pose: Pose) {
+  across = if pose.is_mirrored { -pose.percent } else { pose.percent }
+
   <g
     class="actor"
     data-fact={pose.fact.name}
-    style.transform="translate({pose.x}px, {pose.y}px) rotate({pose.tilt}deg) scale({pose.percent}%)"
+    style.transform="translate({pose.x}px, {pose.y}px) rotate({pose.tilt}deg) scale({across}%, {pose.percent}%)"
   >
-    <Costume fact={pose.fact}/>
+    <g class.bobbing={is_afloat(pose.fact)}><Costume fact={pose.fact}/></g>
+    if is_afloat(pose.fact) { <props.Wake/> }
   </g>
 }
 
 view Costume(fact: Fact) {
-  match fact.thing {
-    :palm => <props.Palm/>
-    :bell => <props.Bell is_ringing={fact == :bell_ringing}/>
-    :piano => <props.Piano/>
-    :goat => <props.Goat/>
-    :car => <props.Car/>
-    :rivals => <Rivals mood={:smitten}/>
-    else => {}
+  match fact {
+    :piano_in_hall | :piano_in_square | :piano_afloat | :piano_in_palm => <props.Piano/>
+    :goat_penned | :goat_loose | :goat_in_belfry | :goat_in_palm | :goat_in_car => <props.Goat/>
+    :goat_adrift => {
+      <props.Goat/>
+      <props.Tub/>
+    }
+    :rivals_at_home => <Rivals mood={:sulking}/>
+    :quarrel | :rivals_in_belfry | :rivals_adrift => <Rivals mood={:furious}/>
+    :rivals_in_dough => {
+      <Rivals mood={:furious}/>
+      <g transform="scale(0.95 0.62)"><props.Dough/></g>
+    }
+    :engaged => <Rivals mood={:smitten}/>
+    :car_parked | :car_afloat => <props.Car/>
+    :car_rolling => {
+      <props.Car/>
+      <path class="pulsing" stroke="#fffdf6" stroke-width="6" d="M150-70h60M160-46h80M154-22h50"/>
+    }
+    :car_on_bank => {
+      <props.Car/>
+      <props.Mud/>
+    }
+    :mayor_asleep => <Mayor is_asleep={true}/>
+    :mayor_awake | :mayor_in_square | :mayor_at_dam | :mayor_on_bank => <Mayor is_asleep={false}/>
+    :palm_upright | :palm_bent | :palm_sprung => <props.Palm/>
+    :bell_silent | :bell_ringing => <props.Bell is_ringing={fact == :bell_ringing}/>
+    :swarm => <props.Swarm/>
+    :rockets_crated => <props.Crate/>
+    :fireworks => <props.Fireworks/>
+    :dough_loose => <props.Dough/>
+    :sandwich => <props.Sandwich/>
+    :kite => <props.Kite/>
+    :ball => <props.Ball/>
+    :sneeze => <props.Sneeze/>
+    // These are out of sight, or part of the scenery.
+    :bees_in_hive | :dough_in_bowl | :river_dry | :flood => {}
   }
-  if fact == :car_on_bank { <props.Mud/> }
 }

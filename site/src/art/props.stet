@@ -179,3 +179,31 @@ pub view Dough() {
     <path fill="#58aebf" d="M6-134q10-36 52-12q10 10 6 28z"/>
   </g>
 }
+
+pub view Sandwich() {
+  <path fill="#e5b56e" d="M-40-8H40V2H-40z"/>
+  <path fill="#d62f55" d="M-42-16H42V-8H20q-4 22-10 0H-42z"/>
+  <path fill="#fbe7bd" d="M-40-16V-26L6-52L40-26V-16zM-40-26H40"/>
+}
+
+pub view Kite() {
+  <path stroke="#fffdf6" d="M0 0q-30 20-14 44t-30 50"/>
+  <path fill="#ffd23c" d="M0-100L34-62L0 0L-34-62zM-28 22l20 12v-14l-20 14z"/>
+  <path fill="#d6452f" d="M0-100L34-62H-34L0 0zM-26 62l22 10v-14l-20 16z"/>
+}
+
+pub view Ball() {
+  <circle cy="-26" r="26" fill="#fffdf6"/>
+  <path
+    fill="#d6452f"
+    d="M0-37l11 8l-4 13H-7l-4-13zM0-37V-52M11-29l14-5M7-16l8 11M-7-16l-8 11M-11-29l-14-5"
+  />
+}
+
+pub view Sneeze() {
+  <path
+    fill="#fffdf6"
+    d="M-34-8a17 17 0 0 1-4-32a22 22 0 0 1 38-14a20 20 0 0 1 36 12a18 18 0 0 1-4 34z"
+  />
+  <text class="sign" y="-24">"choo!"</text>
+}

@@ -1,7 +1,7 @@
 // Everything that can be true in the town of Santa Seca on the night of the flood.
 
 // Each thing is in one state, and so in one place, at a time. The two rivals count as one thing,
-// since neither will let the other out of sight.
+// since neither will let the other out of sight. They are drawn in this order.
 pub table Thing | label: Str {
   river         | "the river"
   palm          | "the palm"
