@@ -1,0 +1,18 @@
+// What the page says about the state of a tale.
+import ../rules/fit { Misfit }
+import ./passages { title }
+
+pub fn objection(misfit: Misfit) -> Text {
+  match misfit {
+    :own_cause => "It needs something that it leads to, so it would be its own cause."
+    :two_places(thing, other) =>
+      "It would put {thing.label} in two places at once, given “{title(other)}”."
+    :already_explained(fact) => "“{fact.sentence}” already has another cause."
+    :out_of_order => "It would have to come both before and after something that you’ve chosen."
+    :second_mishap => "It would take a second mishap."
+    :dead_end => "With what you’ve chosen, the rest of the night could no longer be explained."
+  }
+}
+
+expect objection(:two_places(:goat, :speech))
+  == "It would put the goat in two places at once, given “Light reading”."
