@@ -23,3 +23,13 @@
 .flood.up .torrent { opacity: 1 }
 .flood.up .water { transform: none }
 .foam { fill: none; stroke: #e2f6f8; stroke-width: 5; stroke-linecap: round; stroke-dasharray: 40 70 10 80 }
+
+.noise {
+  font: italic 900 130px Georgia, "Liberation Serif", serif;
+  fill: #ffd23c;
+  stroke: #33263a;
+  stroke-width: 22;
+  stroke-linejoin: round;
+  paint-order: stroke;
+  rotate: -6deg;
+}

@@ -5,14 +5,20 @@ import ../rules/facts { Fact, Thing }
 pub data Pose { fact: Fact, x: Int, y: Int, percent: Int, tilt: Int, is_mirrored: Bool = false }
 
 pub fn Pose.mirrored(self) -> Pose { Pose { ..self, is_mirrored: true } }
-pub fn Pose.left(self) -> Int { @x - size(@fact.thing).0 * @percent / 200 }
-pub fn Pose.right(self) -> Int { @x + size(@fact.thing).0 * @percent / 200 }
+
+// The bent palm is the one figure that isn't above its own feet.
+pub fn Pose.middle(self) -> Int {
+  if @fact == :palm_bent { @x + 240 } else { @x }
+}
+
+pub fn Pose.left(self) -> Int { @middle() - size(@fact.thing).0 * @percent / 200 }
+pub fn Pose.right(self) -> Int { @middle() + size(@fact.thing).0 * @percent / 200 }
 pub fn Pose.top(self) -> Int { @y - size(@fact.thing).1 * @percent / 100 }
 
 // The width and height that the camera makes room for. For the river, that's the dam.
 table size(thing: Thing) -> (Int, Int) {
   :river   => (260, 170)
-  :palm    => (100, 110)
+  :palm    => (560, 300)
   :bell    => (160, 110)
   :rockets => (200, 170)
   :dough   => (240, 140)
@@ -40,7 +46,7 @@ table spot(fact: Fact) -> (Int, Int, Int, Int) {
   :goat_in_belfry                             => (552, 342, 62, 0)
   :goat_adrift                                => (230, 850, 100, 5)
   :goat_in_palm                               => (995, 296, 105, 0)
-  :goat_in_car                                => (1322, 750, 135, -5)
+  :goat_in_car                                => (1350, 746, 135, -5)
   :rivals_at_home                             => (428, 590, 52, 0)
   :quarrel                                    => (460, 715, 95, 0)
   :rivals_in_belfry                           => (694, 342, 54, 0)

@@ -27,6 +27,7 @@ pub view Picture(shot: Shot, ...svg) {
         <Actor pose={pose}/>
       }
     </g>
+    if shot.noise is some(noise) { <text class="noise" x="60" y="190">{noise}</text> }
   </svg>
 }
 
@@ -42,6 +43,7 @@ view Actor(pose: Pose) {
     data-fact={pose.fact.name}
     style.transform="translate({pose.x}px, {pose.y}px) rotate({pose.tilt}deg) scale({across}%, {pose.percent}%)"
   >
+    if is_afloat(pose.fact) and pose.y < stage_height / 2 { <props.Wave/> }
     <g class.bobbing={is_afloat(pose.fact)}><Costume fact={pose.fact}/></g>
     if is_afloat(pose.fact) { <props.Wake/> }
   </g>

@@ -37,8 +37,8 @@ pub view Goat() {
 }
 
 pub view Tub() {
-  <path fill="#aab7c0" d="M-58-42H58L48 2H-48z"/>
-  <path stroke-width="2" d="M-55-32H55"/>
+  <path fill="#aab7c0" d="M-60-54H60L48 2H-48z"/>
+  <path stroke-width="2" d="M-57-44H57"/>
 }
 
 pub view Car() {
@@ -80,6 +80,16 @@ pub view Wake() {
     stroke-width="5"
     d="M-128-6q16-6 28-20q20 16 50-2q20 18 50 0q20 18 50 0q20 18 50 2q12 14 28 20"
   />
+}
+
+// What holds up something that's afloat high above the river.
+pub view Wave() {
+  <path
+    fill="#3d9fc0"
+    stroke="none"
+    d="M150 0Q-10 10-20 170Q-20 400 160 520L-620 420Q-300 330-240 130Q-210 20-150 0z"
+  />
+  <path class="foam" d="M-130 40Q-190 110-210 220T-400 380M-50 40Q-120 140-110 260T-140 420"/>
 }
 
 // Each length of trunk carries the rest, so one small turn at every joint bends the whole tree.

@@ -1,50 +1,68 @@
 // A shot is all that one picture shows: the light, who stands where, and what the camera sees.
+import ../rules/events { Event }
 import ../rules/facts { Fact, morning }
-import ../rules/world { World }
 import ./camera { Camera, framing }
+import ./cues
 import ./marks { Pose, mark }
 
 pub type Light = dusk | night | morning
 
-pub data Shot { light: Light, poses: List<Pose>, camera: Camera = Camera {} }
+pub data Shot { light: Light, poses: List<Pose>, camera: Camera = Camera {}, noise: Text? = none }
 
 pub fn is_afloat(fact: Fact) -> Bool {
   fact is :piano_afloat | :goat_adrift | :rivals_adrift | :car_afloat
 }
 
-pub fn Shot.is_flooded(self) -> Bool {
-  @poses.any(pose => pose.fact == :flood or is_afloat(pose.fact))
+pub fn Shot.is_flooded(self) -> Bool { @poses.any(pose => pose.fact == :flood) }
+
+pub fn back_to_front(poses: [Pose]) -> List<Pose> { poses.sorted_by(pose => Int(pose.fact.thing)) }
+
+// Adds what the facts can't be drawn without, and the fixtures that are always in view.
+fn with_setting(facts: [Fact]) -> List<Fact> {
+  var shown: List<Fact> = facts
+  if facts.has(:goat_in_car) and not facts.has(:car_on_bank) { shown.push(:car_on_bank) }
+  if facts.any(is_afloat) and not facts.has(:flood) { shown.push(:flood) }
+  for fixture in [Fact.palm_upright, Fact.bell_silent] {
+    if not facts.any(fact => fact.thing == fixture.thing) { shown.push(fixture) }
+  }
+
+  shown
 }
 
-// Things are listed from the back of the stage to the front.
-fn on_their_marks(facts: [Fact]) -> List<Pose> {
-  facts.sorted_by(fact => Int(fact.thing)).map(mark)
-}
-
-// Shows all the facts at once in an otherwise ordinary town, whatever hours they belong to.
+// Shows all the facts at once, whatever hours they belong to.
 pub fn tableau(facts: [Fact]) -> Shot {
-  shown: List<Fact> = if facts.has(:goat_in_car) and not facts.has(:car_on_bank) {
-    facts + [Fact.car_on_bank]
+  light: Light = if facts.all(fact => morning.has(fact)) {
+    :morning
+  } else if facts.any(fact => fact.kind == :odd) {
+    :night
   } else {
-    facts
+    :dusk
   }
 
-  if facts.all(fact => morning.has(fact)) {
-    // Where the others wake up depends on the tale, so the morning leaves them out.
-    return Shot {
-      light: :morning,
-      poses: on_their_marks(shown + [Fact.palm_upright, Fact.bell_silent]),
-    }
-  }
-
-  light: Light = if facts.all(fact => fact.kind == :mishap) { :dusk } else { :night }
-  Shot { light, poses: on_their_marks(World().given(shown).facts) }
+  Shot { light, poses: back_to_front(with_setting(facts).map(mark)) }
 }
 
 pub fn close_up(fact: Fact) -> Shot {
   subjects: List<Pose> = if fact.kind == :mishap { [mark(fact), pip] } else { [mark(fact)] }
   Shot { ..tableau([fact]), camera: framing(subjects) }
 }
+
+// The height of an event, given what was true just before it.
+pub fn climax(event: Event, before: [Fact]) -> Shot {
+  cast = cues.cast(event)
+  bystanders = before.filter(
+    fact => fact.kind != :mishap and not cast.any(pose => pose.fact.thing == fact.thing)
+  )
+  Shot {
+    light: if event.needs.any(fact => fact.kind == :mishap) { :dusk } else { :night },
+    poses: back_to_front(bystanders.map(mark) + cast),
+    camera: framing(cast),
+    noise: cues.noise(event),
+  }
+}
+
+// An event by itself. It shows only what the event needs, so it's true of any tale.
+pub fn illustration(event: Event) -> Shot { climax(event, with_setting(event.needs)) }
 
 // Pip stays here, beside the riverbed, wherever her mishap goes.
 pub const pip = Pose { fact: :sneeze, x: 670, y: 792, percent: 120, tilt: 0 }
@@ -56,3 +74,4 @@ test "the goat is never shown in the car without the car" {
 
 expect tableau([:piano_afloat]).is_flooded() and not tableau([:piano_in_square]).is_flooded()
 expect close_up(:kite).light == :dusk and not close_up(:kite).is_flooded()
+expect illustration(:last_words).is_flooded()

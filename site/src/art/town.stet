@@ -53,7 +53,7 @@ pub view Sky() {
 pub view Nightfall() {
   <rect class="at-dusk" width="1600" height="900" fill="#b2452f" fill-opacity="0.16"/>
   <g class="at-night">
-    <rect width="1600" height="900" fill="#1d2466" fill-opacity="0.52"/>
+    <rect width="1600" height="900" fill="#2a22a0" fill-opacity="0.42"/>
     <use href="#lamps"/>
     <path fill="#fff3c4" d="M1190 60a52 52 0 1 0 48 78a44 44 0 0 1-48-78z"/>
     <path

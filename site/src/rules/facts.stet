@@ -4,11 +4,11 @@
 // since neither will let the other out of sight. They are drawn in this order.
 pub table Thing | label: Str {
   river         | "the river"
-  palm          | "the palm"
   bell          | "the bell"
   rockets       | "the fireworks"
   dough         | "the dough"
   mayor         | "the mayor"
+  palm          | "the palm"
   piano         | "the piano"
   goat          | "the goat"
   car           | "the car"
