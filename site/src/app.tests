@@ -1,10 +1,109 @@
-import test_tabs { css, open_tab }
+import test_tabs { css, open_tab, role }
+import ./steps { explain, listed, oddities }
 
 with test_tabs
 
+const piano = "A piano is in the palm tree"
+const goat = "A goat is in the mayor’s car"
+const enemies = "Two enemies are engaged"
+
 test "the page opens on the morning after" {
   tab = open_tab("/")
-  expect tab.count(css(".stage .light-morning [data-fact=piano_in_palm]")) == 1
-  expect tab.count(css(".stage [data-fact=goat_in_car]")) == 1
-  expect tab.count(css(".stage [data-fact=engaged]")) == 1
+  expect tab.count(css(".stage .light-morning")) == 1
+  expect oddities(tab) == [:piano_in_palm, :goat_in_car, :engaged, :car_on_bank]
+  expect listed(tab) == [piano, goat, enemies]
+  expect tab.is_disabled("Undo") and tab.is_disabled("Start over")
+  expect tab.count(role(:alert)) == 0
+}
+
+test "a pin opens its fact's causes, which say what they explain and what they add" {
+  tab = open_tab("/")
+  tab.click("Pin 2: {goat}")
+  expect tab.texts(css(".cause strong")) == [
+    "The eviction",
+    "Light reading",
+    "The leap of faith",
+    "An act of piracy",
+    "Women and children first",
+    "Joint custody",
+  ]
+  expect tab.texts(css("#effects-rescue .effect")) == [
+    "Also explains: {enemies}",
+    "New: The goat is adrift in a tub",
+    "New: The enemies are arguing in the square",
+    "New: The car is stuck on the riverbank",
+  ]
+  expect tab.is_focused(css("h2"))
+  tab.click("All loose ends")
+  expect listed(tab) == [piano, goat, enemies]
+}
+
+test "a clever cause ties up two facts, and the picture winds back" {
+  tab = open_tab("/")
+  explain(tab, piano, "A raft for four hands")
+  expect listed(tab) == ["The piano is afloat", goat, "The enemies are in the river"]
+  expect tab.is_visible("That leaves 3 things to explain.")
+  expect oddities(tab) == [:piano_afloat, :goat_in_car, :rivals_adrift, :car_on_bank, :flood]
+}
+
+test "a cause that doesn't fit isn't offered, and the page says why" {
+  tab = open_tab("/?tale=speech-floating_gate")
+  tab.click("The river is in flood")
+  expect tab.texts(css(".cause strong"))
+    == ["The cloudburst", "Decisive leadership", "The top note"]
+  expect tab.texts(css(".ruled-out li"))
+    == ["A high-fiber diet It needs something that it leads to, so it would be its own cause."]
+}
+
+test "a mishap is listed, but can't be picked" {
+  tab = open_tab("/?tale=speech")
+  tab.click("The goat is loose in the square")
+  expect tab.texts(css("#effects-fright .effect")) == ["Begins when Pip sneezes"]
+  tab.click("The starting pistol")
+  expect listed(tab) == [piano, enemies, "The car is stuck on the riverbank", "Pip sneezes"]
+  expect tab.count(css("button.loose-end")) == 3 and tab.count(css(".stage .pin")) == 3
+}
+
+test "pointing at a cause shows it on the stage, until the pointer leaves" {
+  tab = open_tab("/")
+  tab.click(piano)
+  tab.hover("The catapult")
+  expect oddities(tab) == [:piano_in_square, :palm_bent]
+  tab.hover(css("h1"))
+  expect oddities(tab) == [:piano_in_palm, :goat_in_car, :engaged, :car_on_bank]
+}
+
+test "the tale outlasts a reload, and Undo and Back each take back one step" {
+  tab = open_tab("/")
+  explain(tab, piano, "High water")
+  explain(tab, "The piano is afloat", "The last dance")
+  explain(tab, "The river is in flood", "The cloudburst")
+  tab.reload()
+  expect listed(tab) == [goat, enemies, "The fireworks are going off"]
+  tab.back()
+  expect listed(tab) == [goat, enemies, "The river is in flood"]
+  tab.click("Undo")
+  expect listed(tab) == ["The piano is afloat", goat, enemies, "The river is in flood"]
+  tab.click("Start over")
+  expect listed(tab) == [piano, goat, enemies]
+  tab.back()
+  expect listed(tab).size == 4
+}
+
+test "going Back while choosing closes the causes of a fact that has gone" {
+  tab = open_tab("/")
+  explain(tab, piano, "High water")
+  tab.click("The piano is afloat")
+  expect tab.texts(css("#effects-last_dance .effect")) == ["Nothing new to explain"]
+  tab.hover("The last dance")
+  tab.back()
+  expect listed(tab) == [piano, goat, enemies] and tab.count(css(".stage .pin")) == 3
+}
+
+test "a link can't smuggle in a tale that breaks the rules" {
+  tale = each("kraken", "picnic", "speech-speech", "speech-floating_gate-sluice_rope")
+  tab = open_tab("/?tale={tale}")
+  expect tab.count(role(:alert)) == 1 and listed(tab) == [piano, goat, enemies]
+  explain(tab, piano, "High water")
+  expect tab.count(role(:alert)) == 0
 }

@@ -1,6 +1,8 @@
 // A shot is all that one picture shows: the light, who stands where, and what the camera sees.
 import ../rules/events { Event }
 import ../rules/facts { Fact, morning }
+import ../rules/tale { Tale }
+import ../rules/timeline { is_needed }
 import ./camera { Camera, framing }
 import ./cues
 import ./marks { Pose, mark }
@@ -20,13 +22,18 @@ pub fn back_to_front(poses: [Pose]) -> List<Pose> { poses.sorted_by(pose => Int(
 // Adds what the facts can't be drawn without, and the fixtures that are always in view.
 fn with_setting(facts: [Fact]) -> List<Fact> {
   var shown: List<Fact> = facts
-  if facts.has(:goat_in_car) and not facts.has(:car_on_bank) { shown.push(:car_on_bank) }
-  if facts.any(is_afloat) and not facts.has(:flood) { shown.push(:flood) }
+  if facts.has(:goat_in_car) { bring_on(edit shown, :car_on_bank) }
+  if facts.any(is_afloat) { bring_on(edit shown, :flood) }
   for fixture in [Fact.palm_upright, Fact.bell_silent] {
     if not facts.any(fact => fact.thing == fixture.thing) { shown.push(fixture) }
   }
 
   shown
+}
+
+fn bring_on(edit shown: List<Fact>, support: Fact) {
+  shown.retain(fact => fact.thing != support.thing or fact.kind != :ordinary)
+  if not shown.has(support) { shown.push(support) }
 }
 
 // Shows all the facts at once, whatever hours they belong to.
@@ -40,6 +47,13 @@ pub fn tableau(facts: [Fact]) -> Shot {
   }
 
   Shot { light, poses: back_to_front(with_setting(facts).map(mark)) }
+}
+
+// The town wound back as far as the tale goes: its loose ends, and whatever is home again.
+pub fn wound_back(tale: Tale) -> Shot {
+  loose = tale.loose_ends()
+  at_home = Fact.all.filter(fact => fact.kind == :ordinary and is_needed(tale.events, fact))
+  tableau(loose + at_home.filter(fact => not loose.any(other => other.thing == fact.thing)))
 }
 
 pub fn close_up(fact: Fact) -> Shot {

@@ -33,6 +33,9 @@ pub fn Tale.new() -> Tale { tale_of([]) else panic("the morning has an explanati
 
 pub fn Tale.loose_ends(self) -> List<Fact> { timeline.loose_ends(@events) }
 
+// The loose ends that need a cause, which a mishap doesn't.
+pub fn Tale.unexplained(self) -> List<Fact> { @loose_ends().filter(fact => fact.kind == :odd) }
+
 // The loose ends that the cause would account for.
 pub fn Tale.explained_by(self, cause: Event) -> List<Fact> {
   cause.makes.filter(fact => is_loose(@events, fact))

@@ -43,7 +43,7 @@ test "however someone plays, every odd fact has a cause, and it ends in a flood 
   set_time_limit(120s)
   var tale = Tale()
   while tale.mishap() is none {
-    options = tale.loose_ends().filter(fact => fact.kind == :odd).map(fact => tale.offers(fact))
+    options = tale.unexplained().map(fact => tale.offers(fact))
     expect options.all(causes => not causes.is_empty())
     turn = tale.choices.size
     causes = options[Int(dice[2 * turn]) % options.size]

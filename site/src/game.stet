@@ -1,0 +1,44 @@
+// The tale that's being built, and what the player is looking at.
+import router
+import ./link
+import ./rules/events { Event }
+import ./rules/facts { Fact }
+import ./rules/tale { Tale, retell }
+
+live linked_tale = tale_in(router.query("tale") else "")
+
+pub live is_link_broken = @linked_tale is none
+pub live current = @linked_tale else Tale()
+
+var last_picked: Fact? = none
+var last_previewed: Event? = none
+
+// The address can change at any time, so these count only while they still make sense.
+pub live picked = @current.loose_ends().first_where(fact => fact == @last_picked)
+pub live offers = if @picked is some(fact) { @current.offers(fact) } else { List<Event>() }
+pub live previewed = @offers.first_where(cause => cause == @last_previewed)
+
+fn tale_in(text: Str) -> Tale? { retell(try link.read(text)) }
+
+pub fn pick(fact: Fact?) {
+  @last_picked = fact
+  @last_previewed = none
+  Window.focus("panel-heading")
+}
+
+pub fn preview(cause: Event?) { @last_previewed = cause }
+
+pub fn open(choices: [Event]) {
+  pick(none)
+  router.step("?tale={link.write(choices)}")
+}
+
+pub fn choose(cause: Event) {
+  longer = @current.with_cause(cause) else return
+  open(longer.choices)
+}
+
+pub fn undo() {
+  var choices = copy @current.choices
+  if choices.pop() is not none { open(choices) }
+}

@@ -1,0 +1,17 @@
+// Steps and questions that the page tests share.
+import test_tabs { BrowserTab, css }
+import ./rules/facts { Fact }
+
+pub fn explain(tab: BrowserTab, fact: Str, cause: Str) {
+  tab.click(fact)
+  tab.click(cause)
+}
+
+// What the large picture draws, apart from whatever is in its ordinary place.
+pub fn oddities(tab: BrowserTab) -> List<Fact> {
+  Fact.all.filter(
+    fact => fact.kind != :ordinary and tab.count(css(".stage [data-fact={fact.name}]")) > 0
+  )
+}
+
+pub fn listed(tab: BrowserTab) -> List<Text> { tab.texts(css(".loose-ends .sentence")) }

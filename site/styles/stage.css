@@ -1,0 +1,61 @@
+/* The large picture. Only this one moves, and thumbnails keep still. */
+.stage { grid-area: stage; position: relative; align-self: start; width: 100% }
+.stage > .picture { border-radius: 12px; box-shadow: 0 0 0 3px var(--ink) }
+
+.pin {
+  display: grid;
+  place-items: center;
+  flex: none;
+  width: 1.9rem;
+  height: 1.9rem;
+  min-height: 0;
+  padding: 0;
+  border: 2px solid var(--slip);
+  border-radius: 50%;
+  background: var(--red);
+  color: white;
+  font: 700 0.95rem/1 var(--font-sans);
+}
+.stage .pin { position: absolute; translate: -50% -90%; box-shadow: 0 2px 6px #0007 }
+.stage .pin:is(:hover, [aria-pressed="true"]) { background: var(--gold); color: var(--ink); scale: 1.2 }
+
+/* A click on the figure under a pin counts as a click on the pin. */
+.stage .pin::after { content: ""; position: absolute; inset: 0 -40% -130% }
+
+@media (width < 56rem) {
+  .stage .pin { width: 1.5rem; height: 1.5rem; font-size: 0.8rem }
+  .stage .pin::after { inset: -20% }
+}
+
+@media (width < 56rem) and (aspect-ratio < 2/3) {
+  .stage { position: sticky; top: 3px; z-index: 1 }
+  .panel * { scroll-margin-top: calc(56vw + 3rem) }
+}
+
+@media (prefers-reduced-motion: no-preference) {
+  .stage .camera { transition: transform 1s ease-in-out }
+  .stage .actor { transition: transform 1.1s cubic-bezier(0.45, -0.15, 0.3, 1.15) }
+  .stage .joint { transition: transform 1s cubic-bezier(0.4, 0, 0.2, 1.5) }
+  .stage :is(.at-morning, .at-dusk, .at-night, .torrent) { transition: opacity 1.2s }
+  .stage .water { transition: transform 1.4s ease-out }
+  .stage .pin { animation: appear 0.4s 0.7s backwards }
+  .stage .noise { animation: appear 0.3s 0.6s backwards }
+  .stage .up .foam { animation: flow 1.6s linear infinite }
+  .stage .swinging { animation: swing 0.5s ease-in-out infinite alternate }
+  .stage .bobbing { animation: bob 1.1s ease-in-out infinite alternate }
+  .stage .buzzing { animation: buzz 0.45s linear infinite }
+  .stage .heaving { animation: heave 1.3s ease-in-out infinite alternate }
+  .stage .bursting { animation: burst 1.5s ease-out infinite }
+  .stage .pulsing { animation: pulse 0.7s ease-in-out infinite alternate }
+  .stage .chewing { animation: chew 0.35s ease-in-out infinite alternate }
+}
+
+@keyframes appear { from { opacity: 0; scale: 0.4 } }
+@keyframes flow { to { stroke-dashoffset: -200 } }
+@keyframes swing { from { rotate: -24deg } to { rotate: 24deg } }
+@keyframes bob { from { rotate: -3deg } to { rotate: 3deg; translate: 0 5px } }
+@keyframes buzz { 33% { translate: 5px -5px } 66% { translate: -4px -3px } }
+@keyframes heave { to { scale: 0.96 1.08 } }
+@keyframes burst { from { scale: 0.2 } 70% { opacity: 1 } to { scale: 1.3; opacity: 0 } }
+@keyframes pulse { to { opacity: 0.65; translate: 0 -4px } }
+@keyframes chew { to { translate: 3px 1px } }
