@@ -2,6 +2,7 @@
 @import "./styles/picture.css";
 @import "./styles/stage.css";
 @import "./styles/panel.css";
+@import "./styles/cinema.css";
 
 @palette { color: #c2412d; gray: warm }
 
@@ -17,7 +18,7 @@
   --gold: #f4c24f;
 }
 
-body { background: var(--paper); color: var(--ink) }
+html, body, .book { background: var(--paper); color: var(--ink) }
 h1, h2, h3 { font-family: var(--font-heading); letter-spacing: 0 }
 
 .book {

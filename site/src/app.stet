@@ -1,25 +1,40 @@
 import icons { Icon }
 import widgets/tooltips
 import ./art/town { SharedScenery }
+import ./film { scenes_of }
 import ./game
+import ./link
 import ./views/choices { Causes, LooseEnds }
+import ./views/cinema { Cinema }
 import ./views/stage { Stage }
 
 view Page() {
+  live scenes = scenes_of(game.current)
+
   <main class="light book">
     <SharedScenery/>
     <Masthead/>
-    <Stage/>
-    <section class="panel" id="panel" aria-labelledby="panel-heading">
-      if game.is_link_broken {
-        <p class="alert warning" role="alert">
-          "The tale in that link doesn’t hold together, so here’s a fresh morning."
-        </p>
-      }
-      if game.picked is some(fact) { <Causes fact={fact}/> } else { <LooseEnds/> }
-    </section>
+    if @scenes is some(scenes) {
+      <Cinema key={link.write(game.current.choices)} scenes={scenes}>
+        <h2 id="panel-heading" tabindex="-1">"So that’s what happened."</h2>
+      </Cinema>
+    } else {
+      <Inquiry/>
+    }
     <tooltips.Tooltips/>
   </main>
+}
+
+view Inquiry() {
+  <Stage/>
+  <section class="panel" aria-labelledby="panel-heading">
+    if game.is_link_broken {
+      <p class="alert warning" role="alert">
+        "The tale in that link doesn’t hold together, so here’s a fresh morning."
+      </p>
+    }
+    if game.picked is some(fact) { <Causes fact={fact}/> } else { <LooseEnds/> }
+  </section>
 }
 
 view Masthead() {

@@ -2,6 +2,9 @@
 import test_tabs { BrowserTab, css }
 import ./rules/facts { Fact }
 
+pub const kite_tale =
+  "/?tale=life_raft-mother-cloudburst-lantern-clean_sweep-floating_gate-reflection-salute"
+
 pub fn explain(tab: BrowserTab, fact: Str, cause: Str) {
   tab.click(fact)
   tab.click(cause)

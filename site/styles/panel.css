@@ -1,10 +1,17 @@
 /* The panel beside the stage: loose ends, and the causes on offer. */
 .panel { grid-area: panel; display: flex; flex-direction: column; gap: 0.6rem; min-width: 0 }
+.panel > * { flex: none }
 .panel h2 { margin: 0; font-size: 1.55rem; line-height: 1.15; outline: none }
 .panel h3 { margin: 0.4rem 0 0; font-size: 1.1rem }
 .panel :is(ul, ol) { display: grid; gap: 0.55rem; margin: 0; padding: 0; list-style: none }
 .panel li { margin: 0 }
 .panel .picture { border-radius: 7px }
+
+/* Beside the stage, a long panel scrolls by itself, so that the picture stays in view. */
+@media (width >= 56rem) {
+  .panel { max-height: calc(100dvh - 5.3rem); margin: -4px; padding: 4px; overflow-y: auto; scroll-padding-top: 3rem }
+}
+
 .lead { margin: 0; font: 1.12rem/1.4 var(--font-heading) }
 .back { align-self: start }
 

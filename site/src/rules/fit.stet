@@ -70,14 +70,16 @@ pub fn find_whole_night(chosen: [Event]) -> List<Event>? {
   none
 }
 
-// The order is built from the morning backward. Where it's free, the piano is kept for last, and
-// otherwise a cause goes right before its effect, so that the telling follows one thread at a time.
+// The order is built from the morning backward. Where it's free, what the mishap sets off comes
+// first and the piano is kept for last. Otherwise a cause goes right before its effect, so that the
+// telling follows one thread at a time.
 fn in_time_order(events: [Event]) -> List<Event> {
   var waiting: List<Event> = copy events, later = List<Event>()
   while not waiting.is_empty() {
     ready = waiting.filter(event => not waiting.any(other => must_precede(event, other)))
     latest = ready.min_by(
       event => (
+        mishap_of(event) is not none,
         not event.makes.has(:piano_in_palm),
         later.find_where(effect => event.causes(effect)) else -1,
       )

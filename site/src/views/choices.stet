@@ -7,6 +7,7 @@ import ../rules/events { Event }
 import ../rules/facts { Fact }
 import ../words/passages { story, title }
 import ../words/remarks { objection }
+import ./clicks { is_first_click }
 
 pub view LooseEnds() {
   live unexplained = game.current.unexplained()
@@ -49,9 +50,6 @@ pub view LooseEnds() {
     }
   </ul>
 }
-
-// Each click replaces the panel, so the second half of a double click would land on something new.
-fn is_first_click(event: PointerEvent) -> Bool { event.click_count <= 1 }
 
 pub view Causes(fact: Fact) {
   <button class="link back" on.click={game.pick(none)}>

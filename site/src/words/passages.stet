@@ -1,6 +1,14 @@
 // How each event is told. A passage may mention only what its event needs or makes, since it has
 // to be true in every tale that uses it.
 import ../rules/events { Event }
+import ../rules/facts { Fact }
+
+pub const ending =
+  "The water goes down and the sun comes up. And that, more or less, is how the piano got there."
+
+pub fn beginning(mishap: Fact) -> Text {
+  "It is a quiet evening in Santa Seca, where nothing has happened for years. Beside the dry riverbed, {mishap.sentence}."
+}
 
 pub fn title(event: Event) -> Str { passage(event).0 }
 pub fn story(event: Event) -> Str { passage(event).1 }

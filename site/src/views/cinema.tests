@@ -1,0 +1,90 @@
+import test_tabs { BrowserTab, css, open_tab, wait }
+import ../steps { explain, kite_tale, listed, oddities }
+
+with test_tabs
+
+fn subtitle(tab: BrowserTab) -> Text { tab.texts(css(".subtitles strong")).join("") }
+
+test "once one mishap is left, the whole tale plays forward to the opening picture" {
+  tab = open_tab("/")
+  opening_picture = oddities(tab)
+  explain(tab, "Two enemies are engaged", "A raft for four hands")
+  explain(tab, "A goat is in the mayor’s car", "Women and children first")
+  explain(tab, "The river is in flood", "The cloudburst")
+  explain(tab, "The fireworks are going off", "Special delivery")
+  explain(tab, "The piano is afloat", "A clean sweep")
+  explain(tab, "The goat is loose in the square", "The gate leaves first")
+  explain(tab, "The piano is out in the square", "The other goat")
+  expect listed(tab) == ["The mayor is actually awake", "Pip lets go of a kite"]
+  explain(tab, "The mayor is actually awake", "A one-gun salute")
+
+  // Each row has a scene, and what's amiss on the stage as it ends.
+  scenes: List<(Text, Text)> = [
+    ("7:00 pm Pip lets go of a kite", "kite"),
+    ("7:01 pm Special delivery", "fireworks"),
+    ("9:25 pm The cloudburst", "flood fireworks"),
+    ("9:50 pm The gate leaves first", "goat_loose flood fireworks"),
+    ("10:15 pm The other goat", "piano_in_square goat_loose quarrel flood fireworks"),
+    ("10:40 pm A clean sweep", "piano_afloat goat_loose rivals_adrift flood fireworks"),
+    (
+      "11:05 pm A one-gun salute",
+      "piano_afloat goat_loose rivals_adrift mayor_awake flood fireworks",
+    ),
+    (
+      "11:30 pm Women and children first",
+      "piano_afloat goat_in_car rivals_adrift car_on_bank mayor_on_bank flood fireworks",
+    ),
+    (
+      "11:55 pm A raft for four hands",
+      "piano_in_palm goat_in_car engaged car_on_bank mayor_on_bank flood fireworks",
+    ),
+  ]
+
+  wait(5.5s)
+  for (title, amiss) in scenes {
+    expect subtitle(tab) == title
+    expect oddities(tab).map(fact => fact.name).join(" ") == amiss
+    wait(6.5s)
+  }
+
+  expect subtitle(tab) == "6:30 am Morning"
+  expect oddities(tab) == opening_picture and tab.count(css(".stage .light-morning")) == 1
+  tab.click("Replay")
+  expect subtitle(tab) == "7:00 pm Pip lets go of a kite" and tab.is_visible("Pause")
+}
+
+test "the riverbed is dry until the flood's scene" {
+  tab = open_tab(kite_tale)
+  expect tab.count(css(".stage .flood.up")) == 0
+  tab.click("Scene 3: The cloudburst")
+  expect tab.count(css(".stage .flood.up")) == 1
+  expect tab.has_text(css(".subtitles .story"), "punctures the only cloud")
+}
+
+test "it can be paused, stepped through and played on" {
+  tab = open_tab(kite_tale)
+  tab.click("Pause")
+  wait(1m)
+  expect subtitle(tab) == "7:00 pm Pip lets go of a kite" and tab.is_disabled("Previous scene")
+  tab.click("Next scene")
+  tab.click("Play")
+  wait(6s)
+  expect subtitle(tab) == "9:25 pm The cloudburst"
+  tab.click("Previous scene")
+  wait(1m)
+  expect tab.texts(css(".scene[aria-current] span")) == ["Special delivery"]
+  tab.click("Scene 10: Morning")
+  expect tab.is_disabled("Next scene") and tab.is_visible("Replay")
+}
+
+test "Undo stops the film, and a different ending plays from its start" {
+  tab = open_tab(kite_tale)
+  wait(30s)
+  tab.click("Undo")
+  wait(1m)
+  explain(tab, "The mayor is actually awake", "The alarm clock")
+  explain(tab, "The bell is ringing", "The tangle")
+  expect subtitle(tab) == "7:00 pm Pip lets go of a kite"
+  expect tab.texts(css(".scene span"))[1..3].sorted() == ["Special delivery", "The tangle"]
+  expect tab.count(css(".scene")) == 11
+}
