@@ -3,6 +3,7 @@
 @import "./styles/stage.css";
 @import "./styles/panel.css";
 @import "./styles/cinema.css";
+@import "./styles/board.css";
 
 @palette { color: #c2412d; gray: warm }
 

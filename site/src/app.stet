@@ -4,6 +4,7 @@ import ./art/town { SharedScenery }
 import ./film { scenes_of }
 import ./game
 import ./link
+import ./views/board { Board }
 import ./views/choices { Causes, LooseEnds }
 import ./views/cinema { Cinema }
 import ./views/stage { Stage }
@@ -21,6 +22,7 @@ view Page() {
     } else {
       <Inquiry/>
     }
+    <Board/>
     <tooltips.Tooltips/>
   </main>
 }

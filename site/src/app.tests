@@ -33,7 +33,7 @@ test "a pin opens its fact's causes, which say what they explain and what they a
     "New: The enemies are arguing in the square",
     "New: The car is stuck on the riverbank",
   ]
-  expect tab.is_focused(css("h2"))
+  expect tab.is_focused(css(".panel h2"))
   tab.click("All loose ends")
   expect listed(tab) == [piano, goat, enemies]
 }

@@ -1,6 +1,21 @@
-// A whole night, worked out by hand, for the other tests to share.
+// Tales for the other tests to share.
 import ./events { Event }
+import ./tale { Tale }
 
+// This one was worked out by hand.
 pub const kite_night: List<Event> = [
   :lantern, :cloudburst, :salute, :floating_gate, :reflection, :clean_sweep, :mother, :life_raft,
 ]
+
+// Makes one choice for each pair of dice, or stops sooner if the tale is finished.
+pub fn rolled(dice: [(u8, u8)]) -> Tale {
+  var so_far = Tale()
+  for (first, second) in dice {
+    facts = so_far.unexplained()
+    if facts.is_empty() { break }
+    causes = so_far.offers(facts[Int(first) % facts.size])
+    so_far = so_far.with_cause(causes[Int(second) % causes.size]) else panic("an offer was refused")
+  }
+
+  so_far
+}
