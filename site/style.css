@@ -4,6 +4,7 @@
 @import "./styles/panel.css";
 @import "./styles/cinema.css";
 @import "./styles/board.css";
+@import "./styles/album.css";
 
 @palette { color: #c2412d; gray: warm }
 

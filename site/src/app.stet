@@ -1,9 +1,11 @@
 import icons { Icon }
+import widgets/toasts
 import widgets/tooltips
 import ./art/town { SharedScenery }
 import ./film { scenes_of }
 import ./game
 import ./link
+import ./views/album { Album, Verdict }
 import ./views/board { Board }
 import ./views/choices { Causes, LooseEnds }
 import ./views/cinema { Cinema }
@@ -17,12 +19,13 @@ view Page() {
     <Masthead/>
     if @scenes is some(scenes) {
       <Cinema key={link.write(game.current.choices)} scenes={scenes}>
-        <h2 id="panel-heading" tabindex="-1">"So that’s what happened."</h2>
+        <Verdict/>
       </Cinema>
     } else {
       <Inquiry/>
     }
     <Board/>
+    <toasts.ToastList/>
     <tooltips.Tooltips/>
   </main>
 }
@@ -50,5 +53,6 @@ view Masthead() {
     <button class="ghost" disabled={@is_fresh} on.click={game.open([])}>
       <Icon name={icons.sunrise}/>"Start over"
     </button>
+    <Album/>
   </header>
 }

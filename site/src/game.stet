@@ -1,14 +1,19 @@
 // The tale that's being built, and what the player is looking at.
 import router
+import storage
 import ./link
 import ./rules/events { Event }
 import ./rules/facts { Fact }
+import ./rules/records { Records }
 import ./rules/tale { Tale, retell }
 
 live linked_tale = tale_in(router.query("tale") else "")
 
 pub live is_link_broken = @linked_tale is none
 pub live current = @linked_tale else Tale()
+
+live album = storage.slot("album", Records {})
+pub live best = @album.value
 
 var last_picked: Fact? = none
 var last_previewed: Event? = none
@@ -35,6 +40,7 @@ pub fn open(choices: [Event]) {
 
 pub fn choose(cause: Event) {
   longer = @current.with_cause(cause) else return
+  if longer.mishap() is not none { @album.change(it => it.enter(longer)) }
   open(longer.choices)
 }
 

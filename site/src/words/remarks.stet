@@ -1,6 +1,21 @@
 // What the page says about the state of a tale.
 import ../rules/fit { Misfit }
+import ../rules/records { fewest_causes }
 import ./passages { title }
+
+pub fn verdict(causes: Int) -> Text {
+  opinion = if causes == fewest_causes {
+    "It can’t be done in fewer!"
+  } else if causes <= fewest_causes + 3 {
+    "The insurers may believe it, though it can be done in {fewest_causes}."
+  } else {
+    "A magnificently tall tale. With cleverer causes, it can be done in {fewest_causes}."
+  }
+
+  "One mishap and {causes} causes. {opinion}"
+}
+
+expect verdict(11).contains("insurers") and verdict(12).contains("tall tale")
 
 pub fn objection(misfit: Misfit) -> Text {
   match misfit {

@@ -1,0 +1,61 @@
+import test_tabs { BrowserTab, css, open_tab }
+import ../steps { explain, kite_tale, listed }
+
+with test_tabs
+
+fn scores(tab: BrowserTab, found: Int) -> List<Text> {
+  tab.click("Album {found}/4")
+  shown = tab.texts(css(".score"))
+  tab.click("Close")
+  shown
+}
+
+fn finish_in_eight(tab: BrowserTab) {
+  tab.visit(kite_tale)
+  tab.click("Undo")
+  explain(tab, "The mayor is actually awake", "A one-gun salute")
+}
+
+fn finish_in_nine(tab: BrowserTab) {
+  tab.visit(kite_tale)
+  tab.click("Undo")
+  explain(tab, "The mayor is actually awake", "The alarm clock")
+  explain(tab, "The bell is ringing", "The tangle")
+}
+
+test "the album keeps the shortest tale for a mishap, and plays it again" {
+  tab = open_tab("/")
+  finish_in_nine(tab)
+  expect tab.texts(css(".verdict"))
+    == ["One mishap and 9 causes. The insurers may believe it, though it can be done in 8."]
+  expect scores(tab, 1) == ["Not yet told", "9 causes", "Not yet told", "Not yet told"]
+  finish_in_eight(tab)
+  expect tab.texts(css(".verdict")) == ["One mishap and 8 causes. It can’t be done in fewer!"]
+  finish_in_nine(tab)
+  tab.click("Explain it another way")
+  tab.reload()
+  expect listed(tab).size == 3 and scores(tab, 1)[1] == "8 causes ★"
+  tab.click("Album 1/4")
+  tab.click("Watch: Pip lets go of a kite")
+  expect tab.count(css(".scene")) == 10 and tab.count(css("dialog")) == 0
+}
+
+test "a copied link plays for a friend, but doesn't fill their album" {
+  tab = open_tab("/")
+  finish_in_eight(tab)
+  tab.click("Copy link")
+  link = tab.copied() else panic("nothing was copied")
+  expect link.starts_with("http") and link.ends_with(kite_tale)
+  friend = open_tab(kite_tale, browser: "friend")
+  expect friend.texts(css(".scene span")) == tab.texts(css(".scene span"))
+  expect scores(friend, 0).all(score => score == "Not yet told")
+}
+
+test "two tabs fill the same album" {
+  first = open_tab("/")
+  second = open_tab("/?tale=catapult-reflection-fright-rescue-sluice_rope-inspection-bless_you")
+  second.click("The palm is bent double")
+  finish_in_nine(first)
+  second.click("The long bow")
+  expect scores(first, 2) == ["Not yet told", "9 causes", "Not yet told", "8 causes ★"]
+}
