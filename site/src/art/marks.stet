@@ -37,42 +37,42 @@ pub fn mark(fact: Fact) -> Pose {
 }
 
 table spot(fact: Fact) -> (Int, Int, Int, Int) {
-  :piano_in_hall                              => (813, 568, 38, 0)
-  :piano_in_square                            => (800, 690, 85, 0)
-  :piano_afloat                               => (720, 870, 105, -8)
-  :piano_in_palm                              => (1000, 318, 125, 12)
-  :goat_penned                                => (255, 700, 80, 0)
-  :goat_loose                                 => (630, 700, 90, 0)
-  :goat_in_belfry                             => (552, 342, 62, 0)
-  :goat_adrift                                => (230, 850, 100, 5)
-  :goat_in_palm                               => (995, 296, 105, 0)
-  :goat_in_car                                => (1350, 746, 135, -5)
-  :rivals_at_home                             => (428, 590, 52, 0)
-  :quarrel                                    => (460, 715, 95, 0)
-  :rivals_in_belfry                           => (694, 342, 54, 0)
-  :rivals_adrift                              => (470, 890, 100, 0)
-  :rivals_in_dough                            => (460, 735, 100, -6)
-  :engaged                                    => (440, 775, 130, 0)
-  :car_parked                                 => (1290, 462, 55, -30)
-  :car_rolling                                => (1170, 545, 70, -32)
-  :car_afloat                                 => (1120, 880, 110, 6)
-  :car_on_bank                                => (1300, 785, 135, -5)
-  :mayor_asleep                               => (1410, 384, 58, 0)
-  :mayor_awake                                => (1410, 384, 60, 0)
-  :mayor_in_square                            => (905, 640, 72, 0)
-  :mayor_at_dam                               => (240, 324, 48, 0)
-  :mayor_on_bank                              => (1530, 770, 100, 0)
-  :palm_upright or :palm_bent or :palm_sprung => (960, 780, 100, 0)
-  :river_dry or :flood                        => (200, 520, 100, 0)
-  :bell_silent or :bell_ringing               => (628, 322, 100, 0)
-  :bees_in_hive                               => (268, 570, 20, 0)
-  :swarm                                      => (290, 520, 100, 0)
-  :rockets_crated                             => (1110, 660, 85, 0)
-  :fireworks                                  => (810, 230, 90, 10)
-  :dough_in_bowl                              => (500, 570, 15, 0)
-  :dough_loose                                => (560, 610, 90, 0)
-  :sandwich                                   => (745, 790, 80, 14)
-  :kite                                       => (770, 620, 100, 24)
-  :ball                                       => (770, 700, 100, 0)
-  :sneeze                                     => (765, 700, 110, -8)
+  :piano_in_hall                             => (813, 568, 38, 0)
+  :piano_in_square                           => (800, 690, 85, 0)
+  :piano_afloat                              => (720, 870, 105, -8)
+  :piano_in_palm                             => (1000, 318, 125, 12)
+  :goat_penned                               => (255, 700, 80, 0)
+  :goat_loose                                => (630, 700, 90, 0)
+  :goat_in_belfry                            => (552, 342, 62, 0)
+  :goat_adrift                               => (230, 850, 100, 5)
+  :goat_in_palm                              => (995, 296, 105, 0)
+  :goat_in_car                               => (1350, 746, 135, -5)
+  :rivals_at_home                            => (428, 590, 52, 0)
+  :quarrel                                   => (460, 715, 95, 0)
+  :rivals_in_belfry                          => (694, 342, 54, 0)
+  :rivals_adrift                             => (470, 890, 100, 0)
+  :rivals_in_dough                           => (460, 735, 100, -6)
+  :engaged                                   => (440, 775, 130, 0)
+  :car_parked                                => (1290, 462, 55, -30)
+  :car_rolling                               => (1170, 545, 70, -32)
+  :car_afloat                                => (1120, 880, 110, 6)
+  :car_on_bank                               => (1300, 785, 135, -5)
+  :mayor_asleep                              => (1410, 384, 58, 0)
+  :mayor_awake                               => (1410, 384, 60, 0)
+  :mayor_in_square                           => (905, 640, 72, 0)
+  :mayor_at_dam                              => (240, 324, 48, 0)
+  :mayor_on_bank                             => (1530, 770, 100, 0)
+  :palm_upright or :palm_bent or :palm_laden => (960, 780, 100, 0)
+  :river_dry or :flood                       => (200, 520, 100, 0)
+  :bell_silent or :bell_ringing              => (628, 322, 100, 0)
+  :bees_in_hive                              => (268, 570, 20, 0)
+  :swarm                                     => (290, 520, 100, 0)
+  :rockets_crated                            => (1110, 660, 85, 0)
+  :fireworks                                 => (810, 230, 90, 10)
+  :dough_in_bowl                             => (500, 570, 15, 0)
+  :dough_loose                               => (560, 610, 90, 0)
+  :sandwich                                  => (745, 790, 80, 14)
+  :kite                                      => (770, 620, 100, 24)
+  :ball                                      => (770, 700, 100, 0)
+  :sneeze                                    => (765, 700, 110, -8)
 }

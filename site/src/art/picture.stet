@@ -75,7 +75,7 @@ view Costume(fact: Fact) {
     }
     :mayor_asleep => <Mayor is_asleep={true}/>
     :mayor_awake | :mayor_in_square | :mayor_at_dam | :mayor_on_bank => <Mayor is_asleep={false}/>
-    :palm_upright | :palm_bent | :palm_sprung => <props.Palm/>
+    :palm_upright | :palm_bent | :palm_laden => <props.Palm/>
     :bell_silent | :bell_ringing => <props.Bell is_ringing={fact == :bell_ringing}/>
     :swarm => <props.Swarm/>
     :rockets_crated => <props.Crate/>

@@ -6,12 +6,12 @@ import ./facts { Fact, Thing }
 // whatever was true of that thing.
 pub table Event    | needs: [Fact]                                     | makes: [Fact] {
   // The piano gets about.
-  high_water       | [:piano_afloat, :flood, :palm_upright]            | [:piano_in_palm]
-  catapult         | [:piano_in_square, :palm_bent]                    | [:piano_in_palm, :palm_sprung]
-  second_rise      | [:piano_in_square, :dough_loose, :flood, :palm_upright] | [:piano_in_palm]
-  rocket_piano     | [:piano_afloat, :fireworks, :palm_upright]        | [:piano_in_palm]
-  life_raft        | [:piano_afloat, :rivals_adrift, :palm_upright]    | [:piano_in_palm, :engaged]
-  eviction         | [:piano_afloat, :goat_in_palm, :car_on_bank, :palm_upright] | [:piano_in_palm, :goat_in_car]
+  high_water       | [:piano_afloat, :flood, :palm_upright]            | [:piano_in_palm, :palm_laden]
+  catapult         | [:piano_in_square, :palm_bent]                    | [:piano_in_palm, :palm_laden]
+  second_rise      | [:piano_in_square, :dough_loose, :flood, :palm_upright] | [:piano_in_palm, :palm_laden]
+  rocket_piano     | [:piano_afloat, :fireworks, :palm_upright]        | [:piano_in_palm, :palm_laden]
+  life_raft        | [:piano_afloat, :rivals_adrift, :palm_upright]    | [:piano_in_palm, :palm_laden, :engaged]
+  eviction         | [:piano_afloat, :goat_in_palm, :car_on_bank, :palm_upright] | [:piano_in_palm, :palm_laden, :goat_in_car]
   last_dance       | [:piano_in_hall, :flood]                          | [:piano_afloat]
   clean_sweep      | [:piano_in_square, :quarrel, :flood]              | [:piano_afloat, :rivals_adrift]
   shunt            | [:piano_in_square, :car_rolling, :flood]          | [:piano_afloat, :car_afloat]

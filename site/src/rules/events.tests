@@ -23,3 +23,10 @@ test "there is a choice of causes for every fact that can need one" {
     if is_needed and fact.kind == :odd { expect causes_of(fact).size >= 2 }
   }
 }
+
+test "the palm and the car end where the opening picture has them" {
+  (fact, support) =
+    each((Fact.piano_in_palm, Fact.palm_laden), (Fact.goat_in_car, Fact.car_on_bank))
+  expect causes_of(fact).all(event => event.needs.has(support) or event.makes.has(support))
+  expect not Event.all.any(event => event.needs.has(support) and event.changes(support.thing))
+}

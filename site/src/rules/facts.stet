@@ -49,7 +49,7 @@ pub table Fact     | thing: Thing | kind: Kind | sentence: Str {
   mayor_on_bank    | :mayor       | :odd       | "The mayor is on the riverbank"
   palm_upright     | :palm        | :ordinary  | "The palm is standing quietly"
   palm_bent        | :palm        | :odd       | "The palm is bent double"
-  palm_sprung      | :palm        | :odd       | "The palm has sprung back"
+  palm_laden       | :palm        | :odd       | "The palm is holding a piano up"
   river_dry        | :river       | :ordinary  | "The riverbed is dry"
   flood            | :river       | :odd       | "The river is in flood"
   bell_silent      | :bell        | :ordinary  | "The bell is silent"

@@ -16,10 +16,15 @@ test "a fact isn't brought about twice" {
   expect clash([:misheard], :life_raft) == :already_explained(:engaged)
 }
 
-test "the palm can't be bent before an event that needs it upright" {
-  // The eviction needs the car on the bank, and the tow rope would bend the palm to get it there.
-  expect clash([:eviction], :tow_rope) == :out_of_order
+test "the palm can't both catch the piano upright and be bent" {
+  expect clash([:eviction], :tow_rope) == :two_places(:palm, :eviction)
   expect clash([:eviction], :inspection) is none
+}
+
+test "nobody can dodge the car once it has stopped" {
+  // The crash would start the flood that raises the dough, which they dive into before the crash.
+  expect clash([:soft_landing, :short_cut, :wet_yeast], :cloudburst) == :out_of_order
+  expect clash([:soft_landing, :short_cut, :wet_yeast], :fire_drill) is none
 }
 
 test "there's only one mishap, though it may set off several things" {

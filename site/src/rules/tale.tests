@@ -58,5 +58,12 @@ test "however someone plays, every odd fact has a cause, and it ends in a flood 
     for fact in event.makes { town[fact.thing] = fact }
   }
 
-  expect (morning + [Fact.flood, Fact.car_on_bank]).all(fact => town.get(fact.thing) == fact)
+  expect (morning + [Fact.flood, Fact.car_on_bank, Fact.palm_laden]).all(
+    fact => town.get(fact.thing) == fact
+  )
+}
+
+test "the palm can't be bent from under the piano" {
+  expect retell([:high_water, :speech, :tow_rope]) is none
+  expect told([:last_words]).offers(:piano_in_palm) == [:catapult]
 }

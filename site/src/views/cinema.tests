@@ -36,7 +36,7 @@ test "once one mishap is left, the whole tale plays forward to the opening pictu
     ),
     (
       "11:55 pm A raft for four hands",
-      "piano_in_palm goat_in_car engaged car_on_bank mayor_on_bank flood fireworks",
+      "piano_in_palm goat_in_car engaged car_on_bank mayor_on_bank palm_laden flood fireworks",
     ),
   ]
 

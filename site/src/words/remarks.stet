@@ -20,8 +20,7 @@ expect verdict(11).contains("insurers") and verdict(12).contains("tall tale")
 pub fn objection(misfit: Misfit) -> Text {
   match misfit {
     :own_cause => "It needs something that it leads to, so it would be its own cause."
-    :two_places(thing, other) =>
-      "It would put {thing.label} in two places at once, given “{title(other)}”."
+    :two_places(thing, other) => "“{title(other)}” already has other plans for {thing.label}."
     :already_explained(fact) => "“{fact.sentence}” already has another cause."
     :out_of_order => "It would have to come both before and after something that you’ve chosen."
     :second_mishap => "It would take a second mishap."
@@ -30,4 +29,4 @@ pub fn objection(misfit: Misfit) -> Text {
 }
 
 expect objection(:two_places(:goat, :speech))
-  == "It would put the goat in two places at once, given “Light reading”."
+  == "“Light reading” already has other plans for the goat."
