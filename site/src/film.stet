@@ -39,7 +39,7 @@ fn opening(mishap: Fact, evening: World) -> Scene {
   wide = shot_of(evening, [mishap], :dusk, Camera {})
   near = Shot { ..wide, camera: close_up(mishap).camera }
   Scene {
-    time: clock(19, 0),
+    time: "8:00 pm",
     title: mishap.sentence,
     story: passages.beginning(mishap),
     before: wide,
@@ -48,10 +48,11 @@ fn opening(mishap: Fact, evening: World) -> Scene {
   }
 }
 
+// It's a flash flood, so each event takes a minute.
 fn happening(index: Int, event: Event, before: World, after: World) -> Scene {
   during = climax(event, before.facts)
   Scene {
-    time: if during.light == :dusk { clock(19, index + 1) } else { clock(21, index * 25) },
+    time: "8:{(index + 1).zero_pad(2)} pm",
     title: passages.title(event),
     story: passages.story(event),
     before: shot_of(before, event.needs, during.light, framing(event.needs.map(mark))),
@@ -63,7 +64,7 @@ fn happening(index: Int, event: Event, before: World, after: World) -> Scene {
 fn ending(aftermath: World) -> Scene {
   sunrise = tableau(aftermath.facts.filter(fact => morning.has(fact)))
   Scene {
-    time: clock(6, 30),
+    time: "6:30 am",
     title: "Morning",
     story: passages.ending,
     before: shot_of(aftermath, [], :night, Camera {}),
@@ -77,10 +78,3 @@ fn shot_of(world: World, needed: [Fact], light: Light, camera: Camera) -> Shot {
   shown = world.facts.filter(fact => fact.kind != :mishap or needed.has(fact))
   Shot { light, poses: back_to_front(shown.map(mark)), camera }
 }
-
-fn clock(from_hour: Int, minutes_later: Int) -> Text {
-  hour = (from_hour + minutes_later / 60) % 24
-  "{(hour + 11) % 12 + 1}:{(minutes_later % 60).zero_pad(2)} {if hour < 12 { "am" } else { "pm" }}"
-}
-
-expect clock(21, 175) == "11:55 pm" and clock(21, 200) == "12:20 am" and clock(21, 245) == "1:05 am"

@@ -4,7 +4,7 @@ import ./marks { Pose }
 pub const stage_width = 1600
 pub const stage_height = 900
 
-const closest_width = 400
+const closest_width = 440
 const margin = 45
 
 // The part of the stage that a picture shows. It always has the stage's own shape.

@@ -29,7 +29,7 @@ table cue(event: Event) -> (Str, List<Pose>) {
   :speech           => ("Munch!", [mark(:car_on_bank), at(:goat_loose, 1200, 680, 110, 24)])
   :leap             => ("Meeeh!", [at(:goat_in_belfry, 760, 500, 80, 35), at(:car_rolling, 810, 660, 90)])
   :piracy           => ("Arrr!", [at(:goat_adrift, 880, 850, 105, -10), mark(:car_afloat)])
-  :mother           => ("Mother!", [at(:car_rolling, 760, 700, 105), at(:mayor_awake, 750, 680, 85).mirrored(), at(:goat_in_car, 850, 665, 95).mirrored()])
+  :mother           => ("Mother!", [at(:car_rolling, 760, 700, 105), at(:mayor_awake, 766, 660, 85).mirrored(), at(:goat_in_car, 850, 665, 95).mirrored()])
   :rescue           => ("Heave!", [at(:goat_adrift, 300, 840, 105, -12), at(:engaged, 480, 790, 100, -8)])
   :chase            => ("Bong!", [mark(:bell_ringing), at(:goat_in_belfry, 560, 340, 66, 14), at(:swarm, 470, 330, 75)])
   :high_ground      => ("Clip clop!", [at(:goat_loose, 562, 440, 72, -75)])

@@ -42,7 +42,7 @@ table spot(fact: Fact) -> (Int, Int, Int, Int) {
   :piano_afloat                              => (720, 870, 105, -8)
   :piano_in_palm                             => (1000, 318, 125, 12)
   :goat_penned                               => (255, 700, 80, 0)
-  :goat_loose                                => (630, 700, 90, 0)
+  :goat_loose                                => (600, 690, 90, 0)
   :goat_in_belfry                            => (552, 342, 62, 0)
   :goat_adrift                               => (230, 850, 100, 5)
   :goat_in_palm                              => (995, 296, 105, 0)

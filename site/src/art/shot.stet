@@ -57,7 +57,12 @@ pub fn wound_back(tale: Tale) -> Shot {
 }
 
 pub fn close_up(fact: Fact) -> Shot {
-  subjects: List<Pose> = if fact.kind == :mishap { [mark(fact), pip] } else { [mark(fact)] }
+  subjects: List<Pose> = if fact.kind == :mishap {
+    [mark(fact), pip, riverbed]
+  } else {
+    [mark(fact)]
+  }
+
   Shot { ..tableau([fact]), camera: framing(subjects) }
 }
 
@@ -77,6 +82,9 @@ pub fn climax(event: Event, before: [Fact]) -> Shot {
 
 // An event by itself. It shows only what the event needs, so it's true of any tale.
 pub fn illustration(event: Event) -> Shot { climax(event, with_setting(event.needs)) }
+
+// A mishap is framed with the dry riverbed in view.
+const riverbed = Pose { fact: :river_dry, x: 720, y: 850, percent: 100, tilt: 0 }
 
 // Pip stays here, beside the riverbed, wherever her mishap goes.
 pub const pip = Pose { fact: :sneeze, x: 670, y: 792, percent: 120, tilt: 0 }

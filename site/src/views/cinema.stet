@@ -46,7 +46,7 @@ pub view Cinema(scenes: [Scene], children: view()) {
     <Picture shot={scene.shot(@beat)} role="img" aria-label={scene.title}/>
     <div class="subtitles">
       <p role="status">
-        <strong><time>{scene.time}</time>" {scene.title}"</strong>
+        <strong><time>{scene.time}</time>" {scene.title} "</strong>
         <span class="story">{scene.story}</span>
       </p>
       <div class="controls">

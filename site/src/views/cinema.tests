@@ -20,22 +20,22 @@ test "once one mishap is left, the whole tale plays forward to the opening pictu
 
   // Each row has a scene, and what's amiss on the stage as it ends.
   scenes: List<(Text, Text)> = [
-    ("7:00 pm Pip lets go of a kite", "kite"),
-    ("7:01 pm Special delivery", "fireworks"),
-    ("9:25 pm The cloudburst", "flood fireworks"),
-    ("9:50 pm The gate leaves first", "goat_loose flood fireworks"),
-    ("10:15 pm The other goat", "piano_in_square goat_loose quarrel flood fireworks"),
-    ("10:40 pm A clean sweep", "piano_afloat goat_loose rivals_adrift flood fireworks"),
+    ("8:00 pm Pip lets go of a kite", "kite"),
+    ("8:01 pm Special delivery", "fireworks"),
+    ("8:02 pm The cloudburst", "flood fireworks"),
+    ("8:03 pm The gate leaves first", "goat_loose flood fireworks"),
+    ("8:04 pm The other goat", "piano_in_square goat_loose quarrel flood fireworks"),
+    ("8:05 pm A clean sweep", "piano_afloat goat_loose rivals_adrift flood fireworks"),
     (
-      "11:05 pm A one-gun salute",
+      "8:06 pm A one-gun salute",
       "piano_afloat goat_loose rivals_adrift mayor_awake flood fireworks",
     ),
     (
-      "11:30 pm Women and children first",
+      "8:07 pm Women and children first",
       "piano_afloat goat_in_car rivals_adrift car_on_bank mayor_on_bank flood fireworks",
     ),
     (
-      "11:55 pm A raft for four hands",
+      "8:08 pm A raft for four hands",
       "piano_in_palm goat_in_car engaged car_on_bank mayor_on_bank palm_laden flood fireworks",
     ),
   ]
@@ -50,7 +50,7 @@ test "once one mishap is left, the whole tale plays forward to the opening pictu
   expect subtitle(tab) == "6:30 am Morning"
   expect oddities(tab) == opening_picture and tab.count(css(".stage .light-morning")) == 1
   tab.click("Replay")
-  expect subtitle(tab) == "7:00 pm Pip lets go of a kite" and tab.is_visible("Pause")
+  expect subtitle(tab) == "8:00 pm Pip lets go of a kite" and tab.is_visible("Pause")
 }
 
 test "the riverbed is dry until the flood's scene" {
@@ -65,11 +65,11 @@ test "it can be paused, stepped through and played on" {
   tab = open_tab(kite_tale)
   tab.click("Pause")
   wait(1m)
-  expect subtitle(tab) == "7:00 pm Pip lets go of a kite" and tab.is_disabled("Previous scene")
+  expect subtitle(tab) == "8:00 pm Pip lets go of a kite" and tab.is_disabled("Previous scene")
   tab.click("Next scene")
   tab.click("Play")
   wait(6s)
-  expect subtitle(tab) == "9:25 pm The cloudburst"
+  expect subtitle(tab) == "8:02 pm The cloudburst"
   tab.click("Previous scene")
   wait(1m)
   expect tab.texts(css(".scene[aria-current] span")) == ["Special delivery"]
@@ -84,7 +84,7 @@ test "Undo stops the film, and a different ending plays from its start" {
   wait(1m)
   explain(tab, "The mayor is actually awake", "The alarm clock")
   explain(tab, "The bell is ringing", "The tangle")
-  expect subtitle(tab) == "7:00 pm Pip lets go of a kite"
+  expect subtitle(tab) == "8:00 pm Pip lets go of a kite"
   expect tab.texts(css(".scene span"))[1..3].sorted() == ["Special delivery", "The tangle"]
   expect tab.count(css(".scene")) == 11
 }
