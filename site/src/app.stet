@@ -4,7 +4,6 @@ import widgets/tooltips
 import ./art/town { SharedScenery }
 import ./film { scenes_of }
 import ./game
-import ./link
 import ./views/album { Album, Verdict }
 import ./views/board { Board }
 import ./views/choices { Causes, LooseEnds }
@@ -18,7 +17,7 @@ view Page() {
     <SharedScenery/>
     <Masthead/>
     if @scenes is some(scenes) {
-      <Cinema key={link.write(game.current.choices)} scenes={scenes}>
+      <Cinema key={game.showing} scenes={scenes}>
         <Verdict/>
       </Cinema>
     } else {

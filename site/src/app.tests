@@ -107,3 +107,36 @@ test "a link can't smuggle in a tale that breaks the rules" {
   explain(tab, piano, "High water")
   expect tab.count(role(:alert)) == 0
 }
+
+test "a double click on a loose end doesn't choose the cause that appears under it" {
+  tab = open_tab("/")
+  tab.resize(1366, 800)
+  expect not tab.overflows_horizontally(css("html"))
+  tab.double_click(goat)
+  expect tab.texts(css(".panel h2")) == ["{goat}."] and tab.is_disabled("Undo")
+}
+
+test "it can be played by keyboard, and each choice is its own step for Back" {
+  tab = open_tab("/")
+  tab.focus(piano)
+  for key in ["enter", "tab", "enter", "tab", "enter", "tab", "enter"] { tab.press(key) }
+  expect tab.address() == "/?tale=high_water-last_dance"
+  tab.back()
+  expect tab.address() == "/?tale=high_water"
+}
+
+test "it fits a phone at the start, in the middle and at the end" {
+  tab = open_tab("/")
+  tab.resize(360, 740)
+  expect not tab.overflows_horizontally(css("html"))
+  tab.click(piano)
+  expect not tab.overflows_horizontally(css("html"))
+  tab.visit(steps.kite_tale)
+  expect not tab.overflows_horizontally(css("html"))
+}
+
+test "clicking about at random breaks nothing" {
+  set_time_limit(120s)
+  tab = open_tab(each("/", steps.kite_tale))
+  tab.run_random_steps(80)
+}

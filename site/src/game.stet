@@ -15,6 +15,10 @@ pub live current = @linked_tale else Tale()
 live album = storage.slot("album", Records {})
 pub live best = @album.value
 
+// This changes whenever a tale is opened, even the same one, so that its film starts afresh.
+pub live showing = "{@openings} {link.write(@current.choices)}"
+
+var openings = 0
 var last_picked: Fact? = none
 var last_previewed: Event? = none
 
@@ -34,6 +38,7 @@ pub fn pick(fact: Fact?) {
 pub fn preview(cause: Event?) { @last_previewed = cause }
 
 pub fn open(choices: [Event]) {
+  @openings += 1
   pick(none)
   router.step("?tale={link.write(choices)}")
 }

@@ -9,15 +9,12 @@ import ../game
 import ../rules/facts { Fact }
 import ../rules/records { fewest_causes, mishaps }
 import ../words/remarks { verdict }
-import ./clicks { is_first_click }
 
 pub view Verdict() {
   <h2 id="panel-heading" tabindex="-1">"So that’s what happened."</h2>
   <p class="lead verdict">{verdict(game.current.choices.size)}</p>
   <div class="row">
-    <button on.click={if is_first_click(event) { game.open([]) }}>
-      "Explain it another way"
-    </button>
+    <button on.click={game.open([])}>"Explain it another way"</button>
     <button on.click={copy_link()}><Icon name={icons.link}/>"Copy link"</button>
   </div>
 }

@@ -59,3 +59,13 @@ test "two tabs fill the same album" {
   second.click("The long bow")
   expect scores(first, 2) == ["Not yet told", "9 causes", "Not yet told", "8 causes ★"]
 }
+
+test "Watch starts a tale again, even if it's the one that has just ended" {
+  tab = open_tab("/")
+  finish_in_eight(tab)
+  tab.click("Scene 10: Morning")
+  tab.click("Album 1/4")
+  tab.click("Watch: Pip lets go of a kite")
+  expect tab.texts(css(".scene[aria-current] span")) == ["Pip lets go of a kite"]
+  expect tab.is_visible("Pause")
+}

@@ -7,7 +7,6 @@ import ../rules/events { Event }
 import ../rules/facts { Fact }
 import ../words/passages { story, title }
 import ../words/remarks { objection }
-import ./clicks { is_first_click }
 
 pub view LooseEnds() {
   live unexplained = game.current.unexplained()
@@ -28,11 +27,7 @@ pub view LooseEnds() {
   <ul class="loose-ends">
     for i, fact in @unexplained key fact {
       <li>
-        <button
-          class="plain loose-end"
-          aria-label={fact.sentence}
-          on.click={if is_first_click(event) { game.pick(fact) }}
-        >
+        <button class="plain loose-end" aria-label={fact.sentence} on.click={game.pick(fact)}>
           <Picture shot={close_up(fact)} aria-hidden="true"/>
           <span class="sentence">{fact.sentence}</span>
           <span class="pin">"{i + 1}"</span>
@@ -71,7 +66,7 @@ view Cause(cause: Event) {
     class="plain cause"
     aria-label={title(cause)}
     aria-describedby="story-{cause.name} effects-{cause.name}"
-    on.click={if is_first_click(event) { game.choose(cause) }}
+    on.click={game.choose(cause)}
     on.pointerenter={if not event.touch { game.preview(cause) }}
     on.pointerleave={game.preview(none)}
     on.focus={game.preview(cause)}

@@ -2,7 +2,6 @@
 import icons { Icon }
 import ../art/picture { Picture }
 import ../film { Beat, Scene }
-import ./clicks { is_first_click }
 
 // The children go above the list of scenes.
 pub view Cinema(scenes: [Scene], children: view()) {
@@ -86,7 +85,7 @@ view SceneList(scenes: [Scene], current: Int, on.select: Int) {
           class="plain scene"
           aria-label="Scene {i + 1}: {scene.title}"
           aria-current={if i == current { "step" }}
-          on.click={if is_first_click(event) { on.select(i) }}
+          on.click={on.select(i)}
         >
           <Picture shot={scene.during} aria-hidden="true"/>
           <span>{scene.title}</span>

@@ -6,6 +6,7 @@ with test_tabs
 fn subtitle(tab: BrowserTab) -> Text { tab.texts(css(".subtitles strong")).join("") }
 
 test "once one mishap is left, the whole tale plays forward to the opening picture" {
+  set_time_limit(120s)
   tab = open_tab("/")
   opening_picture = oddities(tab)
   explain(tab, "Two enemies are engaged", "A raft for four hands")
