@@ -140,3 +140,11 @@ test "clicking about at random breaks nothing" {
   tab = open_tab(each("/", steps.kite_tale))
   tab.run_random_steps(80)
 }
+
+// This was the longest search for offers in 2,500 random games.
+test "a cause is ruled out if it would leave the rest of the night unexplainable" {
+  tab = open_tab("/?tale=rocket_piano-shunt-top_note")
+  tab.click("The bell is ringing")
+  expect tab.texts(css(".ruled-out s")) == ["Ninety-nine steps", "A long noodle"]
+  expect tab.has_text(css(".ruled-out"), "could no longer be explained")
+}

@@ -1,6 +1,6 @@
 // The player's account of the night, which grows backward from the morning one cause at a time.
 import ./events { Event, causes_of }
-import ./facts { Fact }
+import ./facts { Fact, morning }
 import ./fit { Misfit, clash, find_whole_night }
 import ./timeline { is_loose, makes_sense, sole_mishap }
 import ./world { World, play_forward }
@@ -78,6 +78,15 @@ pub fn Tale.mishap(self) -> Fact? { sole_mishap(@events) }
 // The world before each event of a finished tale, and then in the morning.
 pub fn Tale.played_forward(self) -> List<World>? {
   claim (result is none) == (@mishap() is none)
+  claim if result is some(worlds) {
+    every i in 0..@events.size {
+      every fact in @events[i].needs { worlds[i].has(fact) }
+    }
+  }
+
+  claim if result is some(worlds) {
+    every fact in morning { worlds[@events.size].has(fact) }
+  }
 
   play_forward(@events, try @mishap())
 }

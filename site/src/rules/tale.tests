@@ -1,5 +1,4 @@
-import ./facts { morning }
-import ./samples { kite_night }
+import ./samples { kite_night, rolled }
 
 fn told(choices: [Event]) -> Tale { retell(choices) else panic("these choices are refused") }
 
@@ -66,4 +65,21 @@ test "however someone plays, every odd fact has a cause, and it ends in a flood 
 test "the palm can't be bent from under the piano" {
   expect retell([:high_water, :speech, :tow_rope]) is none
   expect told([:last_words]).offers(:piano_in_palm) == [:catapult]
+}
+
+test "no cause is held back that fits: a finished tale can be reached in any order" (
+  dice: [(u8, u8); 20],
+  order: [u8; 20],
+) {
+  set_time_limit(120s)
+  goal = rolled(dice)
+  var tale = Tale()
+  for turn in 0..goal.choices.size {
+    facts = tale.unexplained()
+    fact = facts[Int(order[turn]) % facts.size]
+    cause = goal.choices.first_where(event => event.makes.has(fact)) else panic("nothing made it")
+    tale = tale.with_cause(cause) else panic("it wasn't offered")
+  }
+
+  expect goal.mishap() is not none and tale.mishap() == goal.mishap()
 }
