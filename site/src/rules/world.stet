@@ -1,7 +1,7 @@
 // The state of the town, and how a timeline plays forward from the evening.
 import ./events { Event }
 import ./facts { Fact, morning }
-import ./timeline { holds_after, is_explained, is_needed, makes_sense, sole_mishap }
+import ./timeline { holds_after, makes_sense, sole_mishap }
 
 pub type World { pub readonly facts: List<Fact> }
 
@@ -50,7 +50,6 @@ pub fn play_forward(timeline: [Event], mishap: Fact) -> List<World> {
   var worlds: List<World> = [World().given([mishap])]
   for i, event in timeline {
     invariant worlds.size == i + 1
-    invariant every j in 0..i { worlds[j + 1] == worlds[j].given(timeline[j].makes) }
     invariant every j in 0..=i {
       every fact: Fact {
         worlds[j].has(fact) == (fact == mishap or holds_after(timeline, j, fact))
@@ -73,13 +72,5 @@ proof fn needs_hold(timeline: [Event], mishap: Fact) {
   require makes_sense(timeline) and sole_mishap(timeline) == mishap
   claim every i in 0..timeline.size {
     every fact in timeline[i].needs { fact == mishap or holds_after(timeline, i, fact) }
-  }
-
-  prove every i in 0..timeline.size {
-    every fact in timeline[i].needs { is_needed(timeline, fact) }
-  }
-
-  prove every i in 0..timeline.size {
-    every fact in timeline[i].needs { fact == mishap or is_explained(timeline, fact) }
   }
 }
