@@ -42,7 +42,7 @@ table cue(event: Event) -> (Str, List<Pose>) {
   :fright           => ("Meeeh!", [at(:goat_loose, 350, 640, 85, -25), at(:sneeze, 550, 690, 110, -8)])
   :misheard         => ("WHAT?", [mark(:bell_ringing), at(:engaged, 700, 342, 58)])
   :duet             => ("Plinky plonk!", [mark(:piano_in_square), at(:engaged, 640, 705, 92)])
-  :captive_audience => ("Ooooh!", [mark(:rivals_in_dough), at(:fireworks, 690, 640, 90, 16)])
+  :captive_audience => ("Ooooh!", [mark(:rivals_in_dough), at(:fireworks, 720, 680, 90, 16)])
   :honey_bun        => ("Mmmm!", [at(:engaged, 460, 715, 95), at(:dough_loose, 670, 715, 90), at(:swarm, 680, 630, 90)])
   :race_upstairs    => ("Me first!", [at(:quarrel, 628, 580, 62, -8)])
   :complaint        => ("QUIET!", [mark(:bell_ringing), mark(:goat_in_belfry), mark(:rivals_in_belfry)])

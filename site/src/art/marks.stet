@@ -18,7 +18,7 @@ pub fn Pose.top(self) -> Int { @y - size(@fact.thing).1 * @percent / 100 }
 // The width and height that the camera makes room for. For the river, that's the dam.
 table size(thing: Thing) -> (Int, Int) {
   :river   => (260, 170)
-  :palm    => (560, 300)
+  :palm    => (560, 210)
   :bell    => (160, 110)
   :rockets => (200, 170)
   :dough   => (240, 140)
@@ -41,18 +41,18 @@ table spot(fact: Fact) -> (Int, Int, Int, Int) {
   :piano_in_square                           => (800, 690, 85, 0)
   :piano_afloat                              => (720, 870, 105, -8)
   :piano_in_palm                             => (1000, 318, 125, 12)
-  :goat_penned                               => (255, 700, 80, 0)
+  :goat_penned                               => (240, 695, 80, 0)
   :goat_loose                                => (600, 690, 90, 0)
   :goat_in_belfry                            => (552, 342, 62, 0)
   :goat_adrift                               => (230, 850, 100, 5)
   :goat_in_palm                              => (995, 296, 105, 0)
   :goat_in_car                               => (1350, 746, 135, -5)
   :rivals_at_home                            => (428, 590, 52, 0)
-  :quarrel                                   => (460, 715, 95, 0)
-  :rivals_in_belfry                          => (694, 342, 54, 0)
+  :quarrel                                   => (480, 700, 92, 0)
+  :rivals_in_belfry                          => (702, 342, 54, 0)
   :rivals_adrift                             => (470, 890, 100, 0)
-  :rivals_in_dough                           => (460, 735, 100, -6)
-  :engaged                                   => (440, 775, 130, 0)
+  :rivals_in_dough                           => (500, 795, 100, -6)
+  :engaged                                   => (385, 782, 125, 0)
   :car_parked                                => (1290, 462, 55, -30)
   :car_rolling                               => (1170, 545, 70, -32)
   :car_afloat                                => (1120, 880, 110, 6)
@@ -68,7 +68,7 @@ table spot(fact: Fact) -> (Int, Int, Int, Int) {
   :bees_in_hive                              => (268, 570, 20, 0)
   :swarm                                     => (290, 520, 100, 0)
   :rockets_crated                            => (1110, 660, 85, 0)
-  :fireworks                                 => (810, 230, 90, 10)
+  :fireworks                                 => (810, 250, 90, 10)
   :dough_in_bowl                             => (500, 570, 15, 0)
   :dough_loose                               => (560, 610, 90, 0)
   :sandwich                                  => (745, 790, 80, 14)
