@@ -89,3 +89,13 @@ test "Undo stops the film, and a different ending plays from its start" {
   expect tab.texts(css(".scene span"))[1..3].sorted() == ["Special delivery", "The tangle"]
   expect tab.count(css(".scene")) == 11
 }
+
+test "a scene opens on what its event needs, before the event happens" {
+  tab = open_tab(kite_tale)
+  tab.click("Scene 2: Special delivery")
+  tab.click("Play")
+  wait(5.8s)
+  expect subtitle(tab) == "8:02 pm The cloudburst" and oddities(tab) == [:fireworks]
+  wait(1.5s)
+  expect oddities(tab) == [:flood, :fireworks] and tab.texts(css(".stage .noise")) == ["Pop!"]
+}
