@@ -46,6 +46,7 @@ each event's requirements beforehand, and ends with the three facts of the openi
 - The table of events is sensible: none puts a thing in two places, every tale has a flood, and the
   palm and the car end where the opening picture has them.
 - 8 causes is the fewest, and each mishap has such a tale. The test tries every tale up to that length.
+- The short definitions of "causes" and "loose end", which the claims share with the code.
 - The reasons for ruling a cause out, the links, the album, and what the page shows.
 
 Whether each passage and drawing suits its event was checked only by eye.

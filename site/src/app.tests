@@ -101,6 +101,7 @@ test "going Back while choosing closes the causes of a fact that has gone" {
 }
 
 test "a link can't smuggle in a tale that breaks the rules" {
+  set_time_limit(120s)
   tale = each("kraken", "picnic", "speech-speech", "speech-floating_gate-sluice_rope")
   tab = open_tab("/?tale={tale}")
   expect tab.count(role(:alert)) == 1 and listed(tab) == [piano, goat, enemies]

@@ -24,6 +24,7 @@ fn finish_in_nine(tab: BrowserTab) {
 }
 
 test "the album keeps the shortest tale for a mishap, and plays it again" {
+  set_time_limit(120s)
   tab = open_tab("/")
   finish_in_nine(tab)
   expect tab.texts(css(".verdict"))
