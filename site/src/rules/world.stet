@@ -26,6 +26,14 @@ pub fn World.given(self, news: [Fact]) -> World {
   World { facts }
 }
 
+// The things that the event moves are where it put them, and all the others are where they were.
+pub spec fn is_step(before: World, event: Event, after: World) -> Bool {
+  every fact: Fact {
+    is_moved = any made in event.makes { made.thing == fact.thing }
+    after.facts.has(fact) == if is_moved { event.makes.has(fact) } else { before.facts.has(fact) }
+  }
+}
+
 // Returns the world just before each event, and then the world in the morning.
 pub fn play_forward(timeline: [Event], mishap: Fact) -> List<World> {
   proved require makes_sense(timeline) and sole_mishap(timeline) == mishap
@@ -37,6 +45,7 @@ pub fn play_forward(timeline: [Event], mishap: Fact) -> List<World> {
   }
 
   claim every i in 0..timeline.size { result[i + 1] == result[i].given(timeline[i].makes) }
+  claim every i in 0..timeline.size { is_step(result[i], timeline[i], result[i + 1]) }
 
   // Each event's requirements are met beforehand, and it ends in the opening picture.
   claim every i in 0..timeline.size {
@@ -50,6 +59,7 @@ pub fn play_forward(timeline: [Event], mishap: Fact) -> List<World> {
   var worlds: List<World> = [World().given([mishap])]
   for i, event in timeline {
     invariant worlds.size == i + 1
+    invariant every j in 0..i { is_step(worlds[j], timeline[j], worlds[j + 1]) }
     invariant every j in 0..=i {
       every fact: Fact {
         worlds[j].has(fact) == (fact == mishap or holds_after(timeline, j, fact))
