@@ -1,6 +1,6 @@
 // Everything that can happen. An event has no hour of its own: in one tale the flood frees the
 // goat, and in another the goat lets out the flood.
-import ./facts { Fact, Thing }
+import ./facts { Fact, Thing, is_one_place_each }
 
 // An event can happen when all that it `needs` is true. Each fact that it `makes` then replaces
 // whatever was true of that thing.
@@ -93,3 +93,21 @@ pub fn Event.causes(self, other: Event) -> Bool { @makes.any(fact => other.needs
 
 // Every event that could bring the fact about, whether or not it would fit a given tale.
 pub fn causes_of(fact: Fact) -> List<Event> { Event.all.filter(event => event.makes.has(fact)) }
+
+// What the proofs need to know about the table. Nothing happens on an ordinary evening, all that
+// happens is odd, and no event moves a thing to two places.
+pub proof fn all_are_sensible() {
+  claim every event: Event { event.is_sensible() }
+
+  prove is_table_sensible
+  prove every event: Event { Event.all.has(event) }
+}
+
+fn Event.is_sensible(self) -> Bool {
+  @needs.any(fact => fact.kind != :ordinary)
+    and @makes.all(fact => fact.kind == :odd)
+    and is_one_place_each(@makes)
+}
+
+// The build works this out, which is far quicker than a proof for each row.
+const is_table_sensible = Event.all.all(event => event.is_sensible())

@@ -69,6 +69,18 @@ pub table Fact     | thing: Thing | kind: Kind | sentence: Str {
 // These are the facts of the opening picture, which every tale has to end with.
 pub const morning: List<Fact> = [:piano_in_palm, :goat_in_car, :engaged]
 
+// No thing is in two places.
+pub fn is_one_place_each(facts: [Fact]) -> Bool {
+  facts.all(fact => facts.all(other => fact == other or fact.thing != other.thing))
+}
+
+expect is_one_place_each([:goat_loose, :flood])
+expect not is_one_place_each([:goat_loose, :flood, :goat_in_car])
+
+pub proof fn mishaps_are_pips() {
+  claim every fact: Fact { (fact.kind == :mishap) == (fact.thing == :child) }
+}
+
 test "each thing but Pip has exactly one place to be on an ordinary evening" {
   for thing in Thing.all {
     usual = Fact.all.count(fact => fact.thing == thing and fact.kind == :ordinary)

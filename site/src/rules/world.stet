@@ -1,9 +1,14 @@
 // The state of the town, and how a timeline plays forward from the evening.
-import ./events { Event }
-import ./facts { Fact, morning }
+import ./events { Event, all_are_sensible }
+import ./facts { Fact, Thing, is_one_place_each, mishaps_are_pips, morning }
 import ./timeline { holds_after, makes_sense, sole_mishap }
 
 pub type World { pub readonly facts: List<Fact> }
+  // Each thing is in one place at a time. Only Pip may be nowhere, as she is before her mishap.
+  claim is_one_place_each(@facts)
+  claim every thing: Thing {
+    thing == :child or any fact in @facts { fact.thing == thing }
+  }
 
 // An ordinary evening, on which nothing has gone wrong.
 pub fn World.new() -> World {
@@ -16,6 +21,7 @@ pub fn World.has(self, fact: Fact) -> Bool { @facts.has(fact) }
 
 // Each of the new facts replaces whatever was true of its thing.
 pub fn World.given(self, news: [Fact]) -> World {
+  proved require is_one_place_each(news)
   claim every fact: Fact {
     result.has(fact)
       == if news.any(new => new.thing == fact.thing) { news.has(fact) } else { @has(fact) }
@@ -56,7 +62,7 @@ pub fn play_forward(timeline: [Event], mishap: Fact) -> List<World> {
 
   proof is_never_undone(mishap)
   proof needs_hold(timeline, mishap)
-  var worlds: List<World> = [World().given([mishap])]
+  var worlds: List<World> = [evening_of(mishap)]
   for i, event in timeline {
     invariant worlds.size == i + 1
     invariant every j in 0..i { is_step(worlds[j], timeline[j], worlds[j + 1]) }
@@ -66,10 +72,21 @@ pub fn play_forward(timeline: [Event], mishap: Fact) -> List<World> {
       }
     }
 
+    prove is_one_place_each(event.makes) by { all_are_sensible() }
     worlds.push(worlds[i].given(event.makes))
   }
 
   worlds
+}
+
+fn evening_of(mishap: Fact) -> World {
+  proved require mishap.kind == :mishap
+  claim every fact: Fact {
+    result.has(fact) == (fact.kind == :ordinary or fact == mishap)
+  }
+
+  proof mishaps_are_pips()
+  World().given([mishap])
 }
 
 proof fn is_never_undone(mishap: Fact) {
