@@ -2,7 +2,7 @@
 import ./events { Event, causes_of }
 import ./facts { Fact, morning }
 import ./fit { Misfit, clash, find_whole_night }
-import ./timeline { is_loose, makes_sense, sole_mishap }
+import ./timeline { is_each_made_once, is_loose, makes_sense, sole_mishap }
 import ./world { World, is_step, play_forward }
 
 pub type Tale {
@@ -11,6 +11,8 @@ pub type Tale {
   way_out: List<Event>,               // One way to finish the tale.
 }
   claim makes_sense(@events)
+  // Each fact is brought about once, so no cause is chosen twice or happens twice.
+  claim is_each_made_once(@events) and is_each_made_once(@choices)
   claim every event: Event { @events.has(event) == @choices.has(event) }
   // Whatever the player has chosen is part of some whole night.
   claim is_whole_night(@way_out) and every event in @choices { @way_out.has(event) }
@@ -19,6 +21,7 @@ fn is_whole_night(night: [Event]) -> Bool { makes_sense(night) and sole_mishap(n
 
 // The search isn't proved, so what it finds is checked here.
 fn tale_of(choices: [Event]) -> Tale? {
+  proved require is_each_made_once(choices)
   claim if result is some(tale) { tale.choices == choices }
 
   way_out = try find_whole_night(choices)

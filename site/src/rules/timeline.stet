@@ -77,7 +77,30 @@ pub fn is_in_order(timeline: [Event]) -> Bool {
   true
 }
 
-pub fn makes_sense(timeline: [Event]) -> Bool { is_in_order(timeline) and is_in_place(timeline) }
+// No two events bring about the same fact, and so none happens twice.
+pub spec fn is_each_made_once(timeline: [Event]) -> Bool {
+  every i in 0..timeline.size {
+    every j in 0..i {
+      every fact in timeline[i].makes { not timeline[j].makes.has(fact) }
+    }
+  }
+}
+
+fn has_no_repeats(timeline: [Event]) -> Bool {
+  claim result == is_each_made_once(timeline)
+
+  for i, event in timeline {
+    for j in 0..i {
+      if event.makes.any(fact => timeline[j].makes.has(fact)) { return false }
+    }
+  }
+
+  true
+}
+
+pub fn makes_sense(timeline: [Event]) -> Bool {
+  is_in_order(timeline) and is_in_place(timeline) and has_no_repeats(timeline)
+}
 
 // Nothing is its own cause, however long the chain of events in between.
 pub proof fn no_chain_comes_back(timeline: [Event], chain: [Event]) {

@@ -32,3 +32,10 @@ test "the goat can't ring the bell once she has left the square" {
 }
 
 test "the piano can't leave the hall twice" { expect not is_in_place([:last_dance, :anthem]) }
+
+// Both of these are in order and in place, since all that they need is a loose end.
+test "the enemies can't get engaged twice, whether by two events or by the same one" {
+  expect makes_sense([:misheard]) and makes_sense([:duet])
+  expect not makes_sense([:misheard, :duet])
+  expect not makes_sense([:duet, :duet])
+}
