@@ -1,9 +1,11 @@
 // The player's account of the night, which grows backward from the morning one cause at a time.
-import ./events { Event, causes_of }
+import ./events { Event, all_are_sensible, causes_of }
 import ./facts { Fact, morning }
 import ./fit { Misfit, clash, find_whole_night }
 import ./timeline { is_each_made_once, is_loose, makes_sense, sole_mishap }
 import ./world { World, is_step, play_forward }
+
+part proofs/tale
 
 pub type Tale {
   pub readonly choices: List<Event>,  // In the order that they were chosen.
@@ -37,7 +39,13 @@ pub fn Tale.new() -> Tale { tale_of([]) else panic("the morning has an explanati
 pub fn Tale.loose_ends(self) -> List<Fact> { timeline.loose_ends(@events) }
 
 // The loose ends that need a cause, which a mishap doesn't.
-pub fn Tale.unexplained(self) -> List<Fact> { @loose_ends().filter(fact => fact.kind == :odd) }
+pub fn Tale.unexplained(self) -> List<Fact> {
+  claim every fact: Fact {
+    result.has(fact) == (fact.kind == :odd and is_loose(@events, fact))
+  }
+
+  @loose_ends().filter(fact => fact.kind == :odd)
+}
 
 // The loose ends that the cause would account for.
 pub fn Tale.explained_by(self, cause: Event) -> List<Fact> {
@@ -76,7 +84,13 @@ pub fn Tale.ruled_out(self, fact: Fact) -> List<(Event, Misfit)> {
 }
 
 // The mishap that explains everything, once the tale is finished.
-pub fn Tale.mishap(self) -> Fact? { sole_mishap(@events) }
+pub fn Tale.mishap(self) -> Fact? {
+  // It's finished exactly when nothing odd is left to explain.
+  claim (result is none) == any fact: Fact { fact.kind == :odd and is_loose(@events, fact) }
+
+  proof ends_in_one_mishap(@events, @way_out)
+  sole_mishap(@events)
+}
 
 // The world before each event of a finished tale, and then in the morning.
 pub fn Tale.played_forward(self) -> List<World>? {

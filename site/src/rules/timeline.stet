@@ -18,7 +18,10 @@ pub fn is_loose(timeline: [Event], fact: Fact) -> Bool {
 
 pub fn loose_ends(timeline: [Event]) -> List<Fact> {
   claim every fact: Fact { result.has(fact) == is_loose(timeline, fact) }
+  claim result.all_distinct(fact => fact)
 
+  prove every i in 0..Fact.all.size { Int(Fact.all[i]) == i }
+  proof stays_distinct(Fact.all, fact => is_loose(timeline, fact))
   Fact.all.filter(fact => is_loose(timeline, fact))
 }
 
@@ -28,7 +31,19 @@ pub fn sole_mishap(timeline: [Event]) -> Fact? {
     mishap.kind == :mishap and every fact: Fact { is_loose(timeline, fact) == (fact == mishap) }
   }
 
-  [only] = loose_ends(timeline) else return none
+  claim every mishap: Fact {
+    if mishap.kind == :mishap
+        and every fact: Fact { is_loose(timeline, fact) == (fact == mishap) } {
+      result == mishap
+    }
+  }
+
+  loose = loose_ends(timeline)
+  prove if loose.size > 1 {
+    loose[0] != loose[1] and is_loose(timeline, loose[0]) and is_loose(timeline, loose[1])
+  }
+
+  [only] = loose else return none
   if only.kind == :mishap { only } else { none }
 }
 
@@ -112,4 +127,9 @@ pub proof fn no_chain_comes_back(timeline: [Event], chain: [Event]) {
   prove every i in 1..chain.size {
     (timeline.find(chain[0]) else 0) < (timeline.find(chain[i]) else 0)
   }
+}
+
+proof fn stays_distinct(facts: [Fact], keep: fn(Fact) -> Bool) {
+  require facts.all_distinct(fact => fact)
+  claim facts.filter(keep).all_distinct(fact => fact)
 }
