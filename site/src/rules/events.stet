@@ -92,7 +92,12 @@ pub fn Event.changes(self, thing: Thing) -> Bool { @makes.any(fact => fact.thing
 pub fn Event.causes(self, other: Event) -> Bool { @makes.any(fact => other.needs.has(fact)) }
 
 // Every event that could bring the fact about, whether or not it would fit a given tale.
-pub fn causes_of(fact: Fact) -> List<Event> { Event.all.filter(event => event.makes.has(fact)) }
+pub fn causes_of(fact: Fact) -> List<Event> {
+  claim every event: Event { result.has(event) == event.makes.has(fact) }
+
+  prove every event: Event { Event.all.has(event) }
+  Event.all.filter(event => event.makes.has(fact))
+}
 
 // What the proofs need to know about the table. Nothing happens on an ordinary evening, all that
 // happens is odd, and no event moves a thing to two places.

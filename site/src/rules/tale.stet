@@ -2,7 +2,9 @@
 import ./events { Event, all_are_sensible, causes_of }
 import ./facts { Fact, morning }
 import ./fit { Misfit, clash, find_whole_night }
-import ./timeline { is_each_made_once, is_loose, makes_sense, sole_mishap }
+import ./timeline {
+  are_ready, holds_after, is_each_made_once, is_explained, is_loose, makes_sense, sole_mishap,
+}
 import ./world { World, is_step, play_forward }
 
 part proofs/tale
@@ -22,19 +24,31 @@ pub type Tale {
 fn is_whole_night(night: [Event]) -> Bool { makes_sense(night) and sole_mishap(night) is not none }
 
 // The search isn't proved, so what it finds is checked here.
-fn tale_of(choices: [Event]) -> Tale? {
-  proved require is_each_made_once(choices)
-  claim if result is some(tale) { tale.choices == choices }
+fn checked_night(choices: [Event]) -> List<Event>? {
+  claim if result is some(night) {
+    is_whole_night(night) and every event in choices { night.has(event) }
+  }
 
-  way_out = try find_whole_night(choices)
-  in_order = way_out.filter(event => choices.has(event))
-  if not is_whole_night(way_out) or not makes_sense(in_order) { return none }
-  if not choices.all(event => way_out.has(event)) { return none }
-  Tale { choices, events: in_order, way_out }
+  night = try find_whole_night(choices)
+  if is_whole_night(night) and choices.all(event => night.has(event)) { night } else { none }
+}
+
+// The choices happen in the order that the night has them.
+fn tale_of(choices: [Event], night: [Event]) -> Tale {
+  proved require is_each_made_once(choices)
+  proved require is_whole_night(night) and every event in choices { night.has(event) }
+  claim result.choices == choices
+
+  proof part_makes_sense(night, choices)
+  Tale { choices, events: night.filter(event => choices.has(event)), way_out: night }
 }
 
 // The morning, with nothing explained.
-pub fn Tale.new() -> Tale { tale_of([]) else panic("the morning has an explanation") }
+pub fn Tale.new() -> Tale {
+  claim result.choices == []
+
+  tale_of([], checked_night([]) else panic("the morning has an explanation"))
+}
 
 pub fn Tale.loose_ends(self) -> List<Fact> { timeline.loose_ends(@events) }
 
@@ -49,14 +63,16 @@ pub fn Tale.unexplained(self) -> List<Fact> {
 
 // The loose ends that the cause would account for.
 pub fn Tale.explained_by(self, cause: Event) -> List<Fact> {
+  claim every fact: Fact {
+    result.has(fact) == (cause.makes.has(fact) and is_loose(@events, fact))
+  }
+
   cause.makes.filter(fact => is_loose(@events, fact))
 }
 
 // The loose ends that the cause would add.
 pub fn Tale.raised_by(self, cause: Event) -> List<Fact> {
-  cause.needs.filter(
-    fact => not timeline.is_explained(@events, fact) and not is_loose(@events, fact)
-  )
+  cause.needs.filter(fact => not is_explained(@events, fact) and not is_loose(@events, fact))
 }
 
 // Returns the tale with one more cause, or none if that explains nothing or doesn't fit.
@@ -65,14 +81,45 @@ pub fn Tale.with_cause(self, cause: Event) -> Tale? {
     longer.choices == @choices + [cause] and any fact in cause.makes { is_loose(@events, fact) }
   }
 
-  if @explained_by(cause).is_empty() or clash(@choices, cause) is not none { return none }
-  tale_of(copy @choices + [cause])
+  claim if @way_out.has(cause) and any fact in cause.makes { is_loose(@events, fact) } {
+    result is not none
+  }
+
+  explained = @explained_by(cause)
+  if explained.is_empty() { return none }
+  prove cause.makes.has(explained[0]) and is_loose(@events, explained[0])
+  prove not @events.has(cause)
+  night = try @night_with(cause)
+  proof repeats_nothing(@choices, cause, night)
+  tale_of(copy @choices + [cause], night)
+}
+
+// Returns a whole night that has the cause, along with all that's been chosen.
+fn Tale.night_with(self, cause: Event) -> List<Event>? {
+  claim if result is some(night) {
+    is_whole_night(night) and night.has(cause) and every event in @choices { night.has(event) }
+  }
+
+  claim if @way_out.has(cause) { result is not none }
+
+  if clash(@choices, cause) is none and checked_night(copy @choices + [cause]) is some(night) {
+    return night
+  }
+
+  // The known night will still do, so a search that missed it couldn't leave the player stuck.
+  if @way_out.has(cause) { @way_out } else { none }
 }
 
 // The causes to offer for a loose end.
 pub fn Tale.offers(self, fact: Fact) -> List<Event> {
-  claim every cause in result { cause.makes.has(fact) and @with_cause(cause) is not none }
+  claim every cause: Event {
+    result.has(cause) == (cause.makes.has(fact) and @with_cause(cause) is not none)
+  }
 
+  // There are no dead ends.
+  claim if fact.kind == :odd and is_loose(@events, fact) { not result.is_empty() }
+
+  proof has_a_cause(@events, @way_out, fact)
   causes_of(fact).filter(cause => @with_cause(cause) is not none)
 }
 

@@ -30,3 +30,122 @@ proof fn ends_in_one_mishap(chosen: [Event], night: [Event]) {
     }
   }
 }
+
+spec fn part_of(night: [Event], choices: [Event]) -> [Event] {
+  night.filter(event => choices.has(event))
+}
+
+// Leaving events out of a timeline only adds loose ends, so what's left needs no check of its own.
+proof fn part_makes_sense(night: [Event], choices: [Event]) {
+  require makes_sense(night)
+  claim makes_sense(part_of(night, choices))
+
+  part_is_in_order(night, choices)
+  part_is_made_once(night, choices)
+  part_is_in_place(night, choices, night.size)
+  prove night[..night.size] == night
+  part_is_ready(night, choices, night.size, morning)
+}
+
+proof fn part_is_in_order(night: [Event], choices: [Event]) {
+  require timeline.is_in_order(night)
+  claim timeline.is_in_order(part_of(night, choices))
+}
+
+proof fn part_is_made_once(night: [Event], choices: [Event]) {
+  require is_each_made_once(night)
+  claim is_each_made_once(part_of(night, choices))
+}
+
+proof fn part_is_in_place(night: [Event], choices: [Event], count: Int) {
+  require makes_sense(night) and 0 <= count <= night.size
+
+  spec part = part_of(night, choices)
+  claim every i in 0..part_of(night[..count], choices).size {
+    i < part.size and are_ready(part, i, part[i].needs)
+  }
+
+  if count > 0 {
+    part_is_in_place(night, choices, count - 1)
+    part_grows(night, choices, count - 1)
+    part_is_ready(night, choices, count - 1, night[count - 1].needs)
+  }
+}
+
+proof fn part_is_ready(night: [Event], choices: [Event], count: Int, needs: [Fact]) {
+  require is_each_made_once(night) and 0 <= count <= night.size and are_ready(night, count, needs)
+
+  spec part = part_of(night, choices)
+  spec done = part_of(night[..count], choices).size
+  claim done <= part.size and are_ready(part, done, needs)
+
+  part_grows(night, choices, count)
+  prove every fact in needs {
+    if is_explained(part, fact) { holds_after(part, done, fact) }
+  } by {
+    still_holds(night, choices, count, fact)
+  }
+}
+
+// What the part explains, no event outside it can have made, since each fact is made once.
+proof fn still_holds(night: [Event], choices: [Event], count: Int, fact: Fact) {
+  spec part = part_of(night, choices)
+
+  require is_each_made_once(night) and 0 <= count <= night.size
+  require is_explained(part, fact) and holds_after(night, count, fact)
+
+  spec done = part_of(night[..count], choices).size
+  claim done <= part.size and holds_after(part, done, fact)
+
+  part_grows(night, choices, count)
+  if count > 0 {
+    latest = night[count - 1]
+    part_grows(night, choices, count - 1)
+    if latest.changes(fact.thing) {
+      prove fact.kind != :ordinary by { all_are_sensible() }
+      prove choices.has(latest)
+    } else {
+      still_holds(night, choices, count - 1, fact)
+    }
+  }
+}
+
+// Each chosen event of the night takes the next place in the part.
+proof fn part_grows(night: [Event], choices: [Event], count: Int) {
+  require 0 <= count <= night.size
+
+  spec part = part_of(night, choices)
+  spec done = part_of(night[..count], choices).size
+  claim done <= part.size
+  claim if count < night.size {
+    next = part_of(night[..count + 1], choices).size
+    if choices.has(night[count]) {
+      next == done + 1 and done < part.size and part[done] == night[count]
+    } else {
+      next == done
+    }
+  }
+
+  prove night == night[..count] + night[count..]
+  filter_join(night[..count], night[count..], event => choices.has(event))
+}
+
+proof fn repeats_nothing(choices: [Event], cause: Event, night: [Event]) {
+  require is_each_made_once(choices) and is_each_made_once(night)
+  require night.has(cause)
+    and not choices.has(cause)
+    and every event in choices { night.has(event) }
+  claim is_each_made_once(choices + [cause])
+
+  prove every event in choices {
+    every fact in cause.makes { not event.makes.has(fact) }
+  }
+}
+
+// The whole night leaves no odd fact loose, so it has a cause for each one that a part of it does.
+proof fn has_a_cause(chosen: [Event], night: [Event], fact: Fact) {
+  require is_whole_night(night) and every event in chosen { night.has(event) }
+  claim if fact.kind == :odd and is_loose(chosen, fact) {
+    any cause in night { cause.makes.has(fact) }
+  }
+}
