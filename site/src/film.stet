@@ -2,7 +2,7 @@
 import ./art/camera { Camera, framing }
 import ./art/cues
 import ./art/marks { mark }
-import ./art/shot { Light, Shot, back_to_front, climax, close_up, tableau }
+import ./art/shot { Light, Shot, back_to_front, climax, close_up, draws, tableau }
 import ./rules/events { Event }
 import ./rules/facts { Fact, morning }
 import ./rules/tale { Tale }
@@ -26,8 +26,45 @@ pub fn Scene.shot(self, beat: Beat) -> Shot {
   }
 }
 
+// Apart from Pip, who comes and goes, the shot has all that's true of the world and nothing else.
+spec fn shows(shot: Shot, world: World) -> Bool {
+  every fact: Fact { fact.kind == :mishap or draws(shot, fact) == world.has(fact) }
+}
+
+// The scene has the event's words, opens on all that it needs, and closes on what it leaves.
+spec fn tells(scene: Scene, event: Event, before: World, after: World) -> Bool {
+  scene.title == passages.title(event)
+    and scene.story == passages.story(event)
+    and scene.during.noise == cues.noise(event)
+    and shows(scene.before, before)
+    and shows(scene.after, after)
+    and every fact in event.needs { draws(scene.before, fact) }
+}
+
 // Returns none until the tale is finished.
 pub fn scenes_of(tale: Tale) -> List<Scene>? {
+  claim (result is none) == (tale.mishap() is none)
+  claim if result is some(scenes) { scenes.size == tale.events.size + 2 }
+
+  // The first scene is the mishap, on an ordinary evening.
+  claim if result is some(scenes) and tale.mishap() is some(mishap) {
+    scenes[0].title == mishap.sentence and every fact: Fact {
+      draws(scenes[0].before, fact) == (fact.kind == :ordinary or fact == mishap)
+    }
+  }
+
+  // Then each event has one scene, in the checked order.
+  claim if result is some(scenes) and tale.played_forward() is some(worlds) {
+    every i in 0..tale.events.size {
+      tells(scenes[i + 1], tale.events[i], worlds[i], worlds[i + 1])
+    }
+  }
+
+  // The film stops in the middle of its last scene, on the facts of the opening picture.
+  claim if result is some(scenes) {
+    every fact in morning { draws(scenes[scenes.size - 1].during, fact) }
+  }
+
   worlds = try tale.played_forward()
   var scenes: List<Scene> = [opening(try tale.mishap(), worlds[0])]
   for i, event in tale.events { scenes.push(happening(i, event, worlds[i], worlds[i + 1])) }
@@ -36,6 +73,11 @@ pub fn scenes_of(tale: Tale) -> List<Scene>? {
 }
 
 fn opening(mishap: Fact, evening: World) -> Scene {
+  claim result.title == mishap.sentence
+  claim every fact: Fact {
+    draws(result.before, fact) == (evening.has(fact) and (fact.kind != :mishap or fact == mishap))
+  }
+
   wide = shot_of(evening, [mishap], :dusk, Camera {})
   near = Shot { ..wide, camera: close_up(mishap).camera }
   Scene {
@@ -50,6 +92,9 @@ fn opening(mishap: Fact, evening: World) -> Scene {
 
 // It's a flash flood, so each event takes a minute.
 fn happening(index: Int, event: Event, before: World, after: World) -> Scene {
+  proved require every fact in event.needs { before.has(fact) }
+  claim tells(result, event, before, after)
+
   during = climax(event, before.facts)
   Scene {
     time: "8:{(index + 1).zero_pad(2)} pm",
@@ -62,6 +107,10 @@ fn happening(index: Int, event: Event, before: World, after: World) -> Scene {
 }
 
 fn ending(aftermath: World) -> Scene {
+  claim every fact in morning {
+    if aftermath.has(fact) { draws(result.during, fact) }
+  }
+
   sunrise = tableau(aftermath.facts.filter(fact => morning.has(fact)))
   Scene {
     time: "6:30 am",
@@ -75,6 +124,10 @@ fn ending(aftermath: World) -> Scene {
 
 // Pip is on the stage only while her mishap is needed.
 fn shot_of(world: World, needed: [Fact], light: Light, camera: Camera) -> Shot {
+  claim every fact: Fact {
+    draws(result, fact) == (world.has(fact) and (fact.kind != :mishap or needed.has(fact)))
+  }
+
   shown = world.facts.filter(fact => fact.kind != :mishap or needed.has(fact))
   Shot { light, poses: back_to_front(shown.map(mark)), camera }
 }

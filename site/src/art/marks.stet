@@ -32,6 +32,8 @@ table size(thing: Thing) -> (Int, Int) {
 }
 
 pub fn mark(fact: Fact) -> Pose {
+  claim result.fact == fact
+
   (x, y, percent, tilt) = spot(fact)
   Pose { fact, x, y, percent, tilt, is_mirrored: fact == :goat_in_car }
 }

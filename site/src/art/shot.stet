@@ -11,6 +11,10 @@ pub type Light = dusk | night | morning
 
 pub data Shot { light: Light, poses: List<Pose>, camera: Camera = Camera {}, noise: Text? = none }
 
+pub spec fn draws(shot: Shot, fact: Fact) -> Bool {
+  any pose in shot.poses { pose.fact == fact }
+}
+
 pub fn is_afloat(fact: Fact) -> Bool {
   fact is :piano_afloat | :goat_adrift | :rivals_adrift | :car_afloat
 }
@@ -21,6 +25,8 @@ pub fn back_to_front(poses: [Pose]) -> List<Pose> { poses.sorted_by(pose => Int(
 
 // Adds what the facts can't be drawn without, and the fixtures that are always in view.
 fn with_setting(facts: [Fact]) -> List<Fact> {
+  claim every fact in facts { fact.kind == :ordinary or result.has(fact) }
+
   var shown: List<Fact> = facts
   if facts.has(:goat_in_car) { bring_on(edit shown, :car_on_bank) }
   if facts.any(is_afloat) { bring_on(edit shown, :flood) }
@@ -32,12 +38,16 @@ fn with_setting(facts: [Fact]) -> List<Fact> {
 }
 
 fn bring_on(edit shown: List<Fact>, support: Fact) {
+  claim every fact in old shown { fact.kind == :ordinary or shown.has(fact) }
+
   shown.retain(fact => fact.thing != support.thing or fact.kind != :ordinary)
   if not shown.has(support) { shown.push(support) }
 }
 
 // Shows all the facts at once, whatever hours they belong to.
 pub fn tableau(facts: [Fact]) -> Shot {
+  claim every fact in facts { fact.kind == :ordinary or draws(result, fact) }
+
   light: Light = if facts.all(fact => morning.has(fact)) {
     :morning
   } else if facts.any(fact => fact.kind == :odd) {

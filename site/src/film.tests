@@ -1,0 +1,28 @@
+import ./art/shot { wound_back }
+import ./rules/samples { rolled }
+
+fn facts_in(picture: Shot) -> List<Fact> { picture.poses.map(pose => pose.fact) }
+
+test "any film draws each thing once, leaves bystanders alone, and ends on the opening picture" (
+  dice: [(u8, u8); 28],
+) {
+  set_time_limit(120s)
+  finished = rolled(dice)
+  scenes = scenes_of(finished) else panic("unfinished")
+  for scene in scenes {
+    for beat in Beat.all {
+      things = facts_in(scene.shot(beat)).map(fact => fact.thing)
+      expect Set.of(things).size == things.size
+    }
+  }
+
+  for i, event in finished.events {
+    scene = scenes[i + 1]
+    expect cues.cast(event).all(pose => scene.during.poses.has(pose))
+    for fact in Fact.all.filter(fact => not event.needs.any(need => need.thing == fact.thing)) {
+      expect facts_in(scene.during).has(fact) == facts_in(scene.before).has(fact)
+    }
+  }
+
+  expect scenes.last()?.during == wound_back(Tale())
+}
