@@ -10,6 +10,9 @@ import ./views/choices { Causes, LooseEnds }
 import ./views/cinema { Cinema }
 import ./views/stage { Stage }
 
+// Only choosing a cause saves anything, so watching a tale from a link can't change the album.
+claim never uses Storage.set except [game.choose]
+
 view Page() {
   live scenes = scenes_of(game.current)
 

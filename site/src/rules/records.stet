@@ -12,15 +12,52 @@ pub const mishaps = Fact.all.filter(fact => fact.kind == :mishap)
 pub data Record { mishap: Fact, choices: List<Event> }
 Record is Json
 
-pub data Records { best: List<Record> = [] }
-Records is Json
+pub type Records { pub readonly best: List<Record> = [] }
+  // A best tale is never lost, or replaced by a longer one.
+  claim every method {
+    every was in old @best {
+      any now in @best {
+        now.mishap == was.mishap and now.choices.size <= was.choices.size
+      }
+    }
+  }
 
+pub Records is Json
+
+pub fn Records.new() -> Records { Records {} }
+
+// The album is read from the browser, so it may have several records for one mishap.
 pub fn Records.of(self, mishap: Fact) -> Record? {
-  @best.first_where(record => record.mishap == mishap)
+  claim (result is none) == every other in @best { other.mishap != mishap }
+  claim if result is some(record) {
+    @best.has(record) and record.mishap == mishap and every other in @best {
+      other.mishap != mishap or record.choices.size <= other.choices.size
+    }
+  }
+
+  @best.filter(record => record.mishap == mishap).min_by(record => record.choices.size)
 }
 
 // Keeps a finished tale, unless its mishap has a shorter one already.
 pub fn Records.enter(edit self, entry: Tale) {
+  spec is_beaten = any was in old @best {
+    was.mishap == entry.mishap() and was.choices.size < entry.choices.size
+  }
+
+  // The tale becomes its mishap's only record, and the other mishaps keep theirs.
+  claim if entry.mishap() is some(mishap) and not is_beaten {
+    every record: Record {
+      @best.has(record)
+        == if record.mishap == mishap {
+          record.choices == entry.choices
+        } else {
+          (old @best).has(record)
+        }
+    }
+  } else {
+    identical(self, old self)
+  }
+
   mishap = entry.mishap() else return
   if @of(mishap) is some(record) and record.choices.size < entry.choices.size { return }
   @best.retain(record => record.mishap != mishap)

@@ -1,7 +1,15 @@
 import ./events { causes_of }
 import ./fit { clash }
+import ./samples { told }
 import ./timeline { loose_ends }
 import ./tale { retell }
+
+const all_but_the_mayor: List<Event> = [
+  :life_raft, :mother, :cloudburst, :lantern, :clean_sweep, :floating_gate, :reflection,
+]
+
+const in_eight: List<Event> = all_but_the_mayor + [Event.salute]
+const in_nine: List<Event> = all_but_the_mayor + [Event.alarm_clock, Event.tangle]
 
 // Every finished tale that begins with these choices, and adds no more than `spare` to them.
 fn finishes(choices: [Event], spare: Int) -> List<List<Event>> {
@@ -30,4 +38,22 @@ test "an unfinished tale sets no record" {
   var records = Records {}
   records.enter(retell([:speech, :picnic]) else panic("it can't be played"))
   expect records.best == []
+}
+
+// The page never saves two records for one mishap, but it reads whatever the browser holds.
+test "the shortest tale is kept even if a saved album has a longer one ahead of it" {
+  var records = Records {
+    best: [Record { mishap: :kite, choices: in_nine }, Record { mishap: :kite, choices: in_eight }],
+  }
+
+  records.enter(told(in_nine))
+  expect records.of(:kite)?.choices == in_eight
+}
+
+test "of two tales that are equally short, the newer is kept" {
+  by_rocket = all_but_the_mayor + [Event.alarm_clock, Event.bullseye]
+  var records = Records()
+  records.enter(told(in_nine))
+  records.enter(told(by_rocket))
+  expect records.best == [Record { mishap: :kite, choices: by_rocket }]
 }

@@ -1,11 +1,13 @@
 // Tales for the other tests to share.
 import ./events { Event }
-import ./tale { Tale }
+import ./tale { Tale, retell }
 
 // This one was worked out by hand.
 pub const kite_night: List<Event> = [
   :lantern, :cloudburst, :salute, :floating_gate, :reflection, :clean_sweep, :mother, :life_raft,
 ]
+
+pub fn told(choices: [Event]) -> Tale { retell(choices) else panic("these choices are refused") }
 
 // Makes one choice for each pair of dice, or stops sooner if the tale is finished.
 pub fn rolled(dice: [(u8, u8)]) -> Tale {

@@ -1,6 +1,4 @@
-import ./samples { kite_night, rolled }
-
-fn told(choices: [Event]) -> Tale { retell(choices) else panic("these choices are refused") }
+import ./samples { kite_night, rolled, told }
 
 test "every cause of the morning's facts is on offer at first" {
   expect Tale().loose_ends() == morning

@@ -70,3 +70,15 @@ test "Watch starts a tale again, even if it's the one that has just ended" {
   expect tab.texts(css(".scene[aria-current] span")) == ["Pip lets go of a kite"]
   expect tab.is_visible("Pause")
 }
+
+test "an album from an earlier visit is read, and keeps its tale when another mishap's is added" {
+  tab = open_tab("/")
+  choices =
+    `"catapult","reflection","fright","rescue","sluice_rope","inspection","bless_you","current"`
+  tab.store(:local, "album", `{"best":[{"mishap":"sneeze","choices":[` + choices + "]}]}")
+  finish_in_nine(tab)
+  expect scores(tab, 2) == ["Not yet told", "9 causes", "Not yet told", "8 causes ★"]
+  tab.click("Album 2/4")
+  tab.click("Watch: Pip sneezes")
+  expect tab.count(css(".scene")) == 10
+}
