@@ -99,8 +99,8 @@ pub fn causes_of(fact: Fact) -> List<Event> {
   Event.all.filter(event => event.makes.has(fact))
 }
 
-// What the proofs need to know about the table. Nothing happens on an ordinary evening, all that
-// happens is odd, and no event moves a thing to two places.
+// What the proofs need to know about the table. Nothing happens on an ordinary evening, every
+// event makes something odd and nothing else, and none moves a thing to two places.
 pub proof fn all_are_sensible() {
   claim every event: Event { event.is_sensible() }
 
@@ -110,6 +110,7 @@ pub proof fn all_are_sensible() {
 
 fn Event.is_sensible(self) -> Bool {
   @needs.any(fact => fact.kind != :ordinary)
+    and not @makes.is_empty()
     and @makes.all(fact => fact.kind == :odd)
     and is_one_place_each(@makes)
 }

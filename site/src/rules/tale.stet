@@ -15,11 +15,22 @@ pub type Tale {
   way_out: List<Event>,               // One way to finish the tale.
 }
   claim makes_sense(@events)
-  // Each fact is brought about once, so no cause is chosen twice or happens twice.
+  // Each fact is brought about once.
   claim is_each_made_once(@events) and is_each_made_once(@choices)
+  // Just what was chosen happens, once each, and the morning or another event depends on it.
   claim every event: Event { @events.has(event) == @choices.has(event) }
+  claim @events.all_distinct(event => event) and @choices.all_distinct(event => event)
+  claim is_each_needed(@choices)
   // Whatever the player has chosen is part of some whole night.
   claim is_whole_night(@way_out) and every event in @choices { @way_out.has(event) }
+
+spec fn is_each_needed(choices: [Event]) -> Bool {
+  every event in choices {
+    any fact in event.makes {
+      morning.has(fact) or any other in choices { other.needs.has(fact) }
+    }
+  }
+}
 
 fn is_whole_night(night: [Event]) -> Bool { makes_sense(night) and sole_mishap(night) is not none }
 
@@ -35,11 +46,13 @@ fn checked_night(choices: [Event]) -> List<Event>? {
 
 // The choices happen in the order that the night has them.
 fn tale_of(choices: [Event], night: [Event]) -> Tale {
-  proved require is_each_made_once(choices)
+  proved require is_each_made_once(choices) and is_each_needed(choices)
   proved require is_whole_night(night) and every event in choices { night.has(event) }
   claim result.choices == choices
 
   proof part_makes_sense(night, choices)
+  proof happen_once(choices)
+  proof happen_once(part_of(night, choices))
   Tale { choices, events: night.filter(event => choices.has(event)), way_out: night }
 }
 
@@ -91,6 +104,7 @@ pub fn Tale.with_cause(self, cause: Event) -> Tale? {
   prove not @events.has(cause)
   night = try @night_with(cause)
   proof repeats_nothing(@choices, cause, night)
+  proof stay_needed(@choices, @events, cause, explained[0])
   tale_of(copy @choices + [cause], night)
 }
 
@@ -125,6 +139,10 @@ pub fn Tale.offers(self, fact: Fact) -> List<Event> {
 
 // The other causes of a loose end, each with the reason why it isn't offered.
 pub fn Tale.ruled_out(self, fact: Fact) -> List<(Event, Misfit)> {
+  claim every cause: Event {
+    result.any(row => row.0 == cause) == (cause.makes.has(fact) and @with_cause(cause) is none)
+  }
+
   causes_of(fact)
     .filter(cause => @with_cause(cause) is none)
     .map(cause => (cause, clash(@choices, cause) else :dead_end))
@@ -172,7 +190,14 @@ pub fn Tale.played_forward(self) -> List<World>? {
 
 // Makes the choices one after another, and returns none if any of them wouldn't be offered.
 pub fn retell(choices: [Event]) -> Tale? {
+  claim if result is some(retold) { retold.choices == choices }
+
   var tale = Tale()
-  for cause in choices { tale = try tale.with_cause(cause) }
+  for i, cause in choices {
+    invariant tale.choices == choices[..i]
+
+    tale = try tale.with_cause(cause)
+  }
+
   tale
 }

@@ -92,7 +92,7 @@ pub fn is_in_order(timeline: [Event]) -> Bool {
   true
 }
 
-// No two events bring about the same fact, and so none happens twice.
+// No two events bring about the same fact.
 pub spec fn is_each_made_once(timeline: [Event]) -> Bool {
   every i in 0..timeline.size {
     every j in 0..i {

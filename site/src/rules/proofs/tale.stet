@@ -149,3 +149,17 @@ proof fn has_a_cause(chosen: [Event], night: [Event], fact: Fact) {
     any cause in night { cause.makes.has(fact) }
   }
 }
+
+proof fn happen_once(chosen: [Event]) {
+  require is_each_made_once(chosen)
+  claim chosen.all_distinct(event => event)
+
+  all_are_sensible()
+  prove every event in chosen { event.makes.size > 0 and event.makes.has(event.makes[0]) }
+}
+
+proof fn stay_needed(choices: [Event], in_order: [Event], cause: Event, fact: Fact) {
+  require is_each_needed(choices) and every event in in_order { choices.has(event) }
+  require cause.makes.has(fact) and is_loose(in_order, fact)
+  claim is_each_needed(choices + [cause])
+}
