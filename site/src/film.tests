@@ -26,3 +26,15 @@ test "any film draws each thing once, leaves bystanders alone, and ends on the o
 
   expect scenes.last()?.during == wound_back(Tale())
 }
+
+test "all that the mishap sets off is shown at dusk beside the dry riverbed, before night falls" (
+  dice: [(u8, u8); 28],
+) {
+  set_time_limit(120s)
+  scenes = scenes_of(rolled(dice)) else panic("unfinished")
+  pictures = scenes.flat_map(scene => Beat.all.map(beat => scene.shot(beat)))
+  expect pictures == pictures.sorted_by(picture => Int(picture.light))
+  for picture in pictures.filter(picture => facts_in(picture).any(fact => fact.kind == :mishap)) {
+    expect picture.light == :dusk and facts_in(picture).has(:river_dry)
+  }
+}
