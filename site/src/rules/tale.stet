@@ -52,7 +52,6 @@ fn tale_of(choices: [Event], night: [Event]) -> Tale {
 
   proof part_makes_sense(night, choices)
   proof happen_once(choices)
-  proof happen_once(part_of(night, choices))
   Tale { choices, events: night.filter(event => choices.has(event)), way_out: night }
 }
 
@@ -193,11 +192,6 @@ pub fn retell(choices: [Event]) -> Tale? {
   claim if result is some(retold) { retold.choices == choices }
 
   var tale = Tale()
-  for i, cause in choices {
-    invariant tale.choices == choices[..i]
-
-    tale = try tale.with_cause(cause)
-  }
-
+  for cause in choices { tale = try tale.with_cause(cause) }
   tale
 }

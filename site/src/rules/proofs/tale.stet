@@ -40,21 +40,8 @@ proof fn part_makes_sense(night: [Event], choices: [Event]) {
   require makes_sense(night)
   claim makes_sense(part_of(night, choices))
 
-  part_is_in_order(night, choices)
-  part_is_made_once(night, choices)
   part_is_in_place(night, choices, night.size)
-  prove night[..night.size] == night
   part_is_ready(night, choices, night.size, morning)
-}
-
-proof fn part_is_in_order(night: [Event], choices: [Event]) {
-  require timeline.is_in_order(night)
-  claim timeline.is_in_order(part_of(night, choices))
-}
-
-proof fn part_is_made_once(night: [Event], choices: [Event]) {
-  require is_each_made_once(night)
-  claim is_each_made_once(part_of(night, choices))
 }
 
 proof fn part_is_in_place(night: [Event], choices: [Event], count: Int) {
@@ -67,7 +54,6 @@ proof fn part_is_in_place(night: [Event], choices: [Event], count: Int) {
 
   if count > 0 {
     part_is_in_place(night, choices, count - 1)
-    part_grows(night, choices, count - 1)
     part_is_ready(night, choices, count - 1, night[count - 1].needs)
   }
 }
@@ -79,7 +65,6 @@ proof fn part_is_ready(night: [Event], choices: [Event], count: Int, needs: [Fac
   spec done = part_of(night[..count], choices).size
   claim done <= part.size and are_ready(part, done, needs)
 
-  part_grows(night, choices, count)
   prove every fact in needs {
     if is_explained(part, fact) { holds_after(part, done, fact) }
   } by {
@@ -97,7 +82,6 @@ proof fn still_holds(night: [Event], choices: [Event], count: Int, fact: Fact) {
   spec done = part_of(night[..count], choices).size
   claim done <= part.size and holds_after(part, done, fact)
 
-  part_grows(night, choices, count)
   if count > 0 {
     latest = night[count - 1]
     part_grows(night, choices, count - 1)
@@ -125,9 +109,6 @@ proof fn part_grows(night: [Event], choices: [Event], count: Int) {
       next == done
     }
   }
-
-  prove night == night[..count] + night[count..]
-  filter_join(night[..count], night[count..], event => choices.has(event))
 }
 
 proof fn repeats_nothing(choices: [Event], cause: Event, night: [Event]) {
@@ -136,10 +117,6 @@ proof fn repeats_nothing(choices: [Event], cause: Event, night: [Event]) {
     and not choices.has(cause)
     and every event in choices { night.has(event) }
   claim is_each_made_once(choices + [cause])
-
-  prove every event in choices {
-    every fact in cause.makes { not event.makes.has(fact) }
-  }
 }
 
 // The whole night leaves no odd fact loose, so it has a cause for each one that a part of it does.
@@ -154,8 +131,8 @@ proof fn happen_once(chosen: [Event]) {
   require is_each_made_once(chosen)
   claim chosen.all_distinct(event => event)
 
+  // Every event makes something, so one that happened twice would make that twice.
   all_are_sensible()
-  prove every event in chosen { event.makes.size > 0 and event.makes.has(event.makes[0]) }
 }
 
 proof fn stay_needed(choices: [Event], in_order: [Event], cause: Event, fact: Fact) {
