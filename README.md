@@ -28,26 +28,50 @@ It's written in Stet, whose pages are experimental. It has been tried only in Ch
 
 ## The rules, and how they're kept
 
-**Checked for every cause that's offered.** An unproved search proposes an order, and the cause is
-offered only if that passes a check. It's proved that no tale can exist without passing, so:
+**Checked for every cause that's offered.** An unproved search proposes a whole night that has the
+cause, all the earlier choices, and one mishap as its only loose end. The cause is offered only if
+such a night has passed a check. It's proved that no tale can exist without one, and so in any tale:
 
 - Every cause comes before its effects, and no chain of causes leads back to where it began.
 - Whatever an event needs is either a loose end, or still where the earlier events left it.
-- The cause explains a loose end, and keeps all the earlier choices.
-- The choices are all part of some whole night that has one mishap as its only loose end.
+- No fact is brought about twice.
 
-**Proved from that.** Played forward from an ordinary evening and its mishap, a finished tale meets
-each event's requirements beforehand, and ends with the three facts of the opening picture.
+**Proved.**
+
+- **Choosing.** A cause that's offered explains a loose end, and keeps all the earlier choices. The
+  fact's other causes are listed as ruled out. Just the chosen causes happen, once each.
+- **No dead ends.** Every unexplained fact has a cause on offer. A tale counts as finished exactly
+  when none is left, and one mishap is then its only loose end.
+- **Playing forward.** A finished tale starts from an ordinary evening and its mishap, and only its
+  events change anything. Each one's requirements are met beforehand, and it ends with the three
+  facts of the opening picture. At every step, each thing is in exactly one place.
+- **The film.** It has the mishap, then one scene for each event in the checked order, and then a
+  picture with those three facts. An event's scene has its title, passage and noise. Its first and
+  last pictures have just what's true before and after it, apart from Pip, who comes and goes.
+- **The album.** Entering a tale never loses a mishap's best, or replaces it with a longer one. A
+  finished tale is kept unless its mishap has a shorter one, so the newer wins a tie. Other mishaps
+  keep theirs, and an unfinished tale changes nothing. Only choosing a cause can save the album.
+
+**Where the proofs stop.**
+
+- They're about calls that return. That the search ends, and doesn't panic, is only tested.
+- They end at the lists of offers, scenes and records. No claim says what a view draws from those.
+- They share the tables, and the short definitions of "causes" and "loose end", with the code.
+- A saved album is taken on trust, and one that can't be read shows as empty. If two tabs finish a
+  tale within a few milliseconds, the browser may keep only one.
 
 **Only tested.**
 
-- Every unexplained fact has a cause on offer, no cause that fits is held back, and a tale counts as
-  finished when one mishap is left. The proofs would allow a page that offered nothing.
-- The table of events is sensible: none puts a thing in two places, every tale has a flood, and the
-  palm and the car end where the opening picture has them.
+- No cause that fits is held back. The proofs promise just one for each fact, so a test makes up
+  nights by playing forward at random, and then tells them backward.
+- The table of events is sensible: an event needs to know where a thing is to move it, every cause
+  has a part in some night, every tale has a flood, and the palm and the car end where the opening
+  picture has them.
 - 8 causes is the fewest, and each mishap has such a tale. The test tries every tale up to that length.
-- The short definitions of "causes" and "loose end", which the claims share with the code.
-- The reasons for ruling a cause out, the links, the album, and what the page shows.
+- The rest of the film: the middle picture of each scene, the light and the clock, that no picture
+  draws a thing twice, and that the last is the very picture that the page opens on.
+- The reasons for ruling a cause out, the links, that the page enters each tale that you finish in
+  the saved album, and what the page shows.
 
 Whether each passage and drawing suits its event was checked only by eye.
 
@@ -56,6 +80,7 @@ Whether each passage and drawing suits its event was checked only by eye.
 | In site/src | |
 |-|-|
 | rules/ | The facts, the events, the check (timeline), the search (fit), the tale and playing forward (world) |
+| rules/proofs/ | The lemmas behind a tale's claims |
 | words/, art/ | How each event is told and drawn |
 | film, chain, link | A tale as scenes, as a diagram and as an address |
 | game, app, views/ | The page's state and its views. Their styles are in site/styles |
