@@ -1,5 +1,5 @@
 import ./art/shot { wound_back }
-import ./rules/samples { rolled }
+import ./rules/samples { rolled, told }
 
 fn facts_in(picture: Shot) -> List<Fact> { picture.poses.map(pose => pose.fact) }
 
@@ -37,4 +37,24 @@ test "all that the mishap sets off is shown at dusk beside the dry riverbed, bef
   for picture in pictures.filter(picture => facts_in(picture).any(fact => fact.kind == :mishap)) {
     expect picture.light == :dusk and facts_in(picture).has(:river_dry)
   }
+}
+
+fn titles_of(choices: [Event]) -> List<Text> {
+  (scenes_of(told(choices)) else panic("unfinished")).map(scene => scene.title)
+}
+
+test "the bee finds the jam before the goat eats the sandwich" {
+  titles = titles_of([
+    :high_water, :last_dance, :speech, :picnic, :honey_bun, :trespass, :short_cut, :slipper,
+    :cloudburst, :jam,
+  ])
+  expect titles[1..3] == ["Word gets round", "The scent of lunch"]
+}
+
+test "the kite carries the lantern before it's wound round the bell" {
+  titles = titles_of([
+    :life_raft, :clean_sweep, :reflection, :floating_gate, :mother, :alarm_clock, :cloudburst,
+    :lantern, :tangle,
+  ])
+  expect titles[1..3] == ["Special delivery", "The tangle"]
 }
