@@ -58,3 +58,21 @@ test "the kite carries the lantern before it's wound round the bell" {
   ])
   expect titles[1..3] == ["Special delivery", "The tangle"]
 }
+
+// This goes by what the player reads, so that it doesn't depend on the table of events.
+fn ends_the_mishap(story: Str) -> Bool {
+  story.contains("then the sandwich") or story.contains("kite winds its tail")
+}
+
+expect Event.all.filter(event => ends_the_mishap(passages.story(event))) == [:picnic, :tangle]
+
+test "once a passage has used up Pip's mishap, no later picture has it" (dice: [(u8, u8); 28]) {
+  set_time_limit(120s)
+  scenes = scenes_of(rolled(dice)) else panic("unfinished")
+  last_use = scenes.find_where(scene => ends_the_mishap(scene.story)) else return
+  for scene in scenes[last_use + 1..] {
+    for beat in Beat.all {
+      expect facts_in(scene.shot(beat)).all(fact => fact.kind != :mishap)
+    }
+  }
+}
