@@ -73,8 +73,9 @@ table spot(fact: Fact) -> (Int, Int, Int, Int) {
   :fireworks                                 => (810, 250, 90, 10)
   :dough_in_bowl                             => (500, 570, 15, 0)
   :dough_loose                               => (560, 610, 90, 0)
-  :sandwich                                  => (745, 790, 80, 14)
+  :sandwich or :sandwich_eaten               => (745, 790, 80, 14)
   :kite                                      => (770, 620, 100, 24)
+  :kite_caught                               => (700, 270, 80, 40)
   :ball                                      => (770, 700, 100, 0)
   :sneeze                                    => (765, 700, 110, -8)
 }

@@ -86,6 +86,6 @@ view Costume(fact: Fact) {
     :ball => <props.Ball/>
     :sneeze => <props.Sneeze/>
     // These are out of sight, or part of the scenery.
-    :bees_in_hive | :dough_in_bowl | :river_dry | :flood => {}
+    :bees_in_hive | :dough_in_bowl | :river_dry | :flood | :sandwich_eaten | :kite_caught => {}
   }
 }

@@ -35,7 +35,7 @@ pub table Event    | needs: [Fact]                                     | makes: 
   dates            | [:goat_adrift, :palm_upright]                     | [:goat_in_palm]
   trampoline       | [:goat_loose, :dough_loose, :palm_upright]        | [:goat_in_palm]
   maiden_voyage    | [:goat_penned, :flood]                            | [:goat_adrift]
-  picnic           | [:goat_penned, :sandwich]                         | [:goat_loose]
+  picnic           | [:goat_penned, :sandwich]                         | [:goat_loose, :sandwich_eaten]
   floating_gate    | [:goat_penned, :flood]                            | [:goat_loose]
   sting            | [:goat_penned, :swarm]                            | [:goat_loose]
   fright           | [:goat_penned, :sneeze]                           | [:goat_loose]
@@ -71,7 +71,7 @@ pub table Event    | needs: [Fact]                                     | makes: 
   alarm_clock      | [:mayor_asleep, :bell_ringing]                    | [:mayor_awake]
   salute           | [:mayor_asleep, :fireworks]                       | [:mayor_awake]
   bless_you        | [:mayor_asleep, :sneeze]                          | [:mayor_awake]
-  tangle           | [:bell_silent, :kite]                             | [:bell_ringing]
+  tangle           | [:bell_silent, :kite]                             | [:bell_ringing, :kite_caught]
   bullseye         | [:bell_silent, :fireworks]                        | [:bell_ringing]
   bell_rope        | [:bell_silent, :goat_loose]                       | [:bell_ringing]
   jam              | [:bees_in_hive, :sandwich]                        | [:swarm]

@@ -64,6 +64,8 @@ pub table Fact     | thing: Thing | kind: Kind | sentence: Str {
   kite             | :child       | :mishap    | "Pip lets go of a kite"
   ball             | :child       | :mishap    | "Pip miskicks a ball"
   sneeze           | :child       | :mishap    | "Pip sneezes"
+  sandwich_eaten   | :child       | :odd       | "Pip’s sandwich has been eaten"
+  kite_caught      | :child       | :odd       | "Pip’s kite is caught in the bell"
 }
 
 // These are the facts of the opening picture, which every tale has to end with.
@@ -78,7 +80,8 @@ expect is_one_place_each([:goat_loose, :flood])
 expect not is_one_place_each([:goat_loose, :flood, :goat_in_car])
 
 pub proof fn mishaps_are_pips() {
-  claim every fact: Fact { (fact.kind == :mishap) == (fact.thing == :child) }
+  claim every fact: Fact { fact.kind != :mishap or fact.thing == :child }
+  claim every fact: Fact { fact.kind != :ordinary or fact.thing != :child }
 }
 
 test "each thing but Pip has exactly one place to be on an ordinary evening" {

@@ -3,7 +3,8 @@ import ./events { Event, all_are_sensible, causes_of }
 import ./facts { Fact, morning }
 import ./fit { Misfit, clash, find_whole_night }
 import ./timeline {
-  are_ready, holds_after, is_each_made_once, is_explained, is_loose, makes_sense, sole_mishap,
+  are_ready, holds_after, is_each_made_once, is_explained, is_loose, is_on_trust, makes_sense,
+  sole_mishap,
 }
 import ./world { World, is_step, play_forward }
 

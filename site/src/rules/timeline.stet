@@ -47,18 +47,19 @@ pub fn sole_mishap(timeline: [Event]) -> Fact? {
   if only.kind == :mishap { only } else { none }
 }
 
-// Whether the fact is true on an ordinary evening, once the first `count` events have happened.
+// Whether the fact is true once the first `count` events have happened. All that's ordinary is true
+// to begin with, and so is whichever mishap is asked about.
 pub fn holds_after(timeline: [Event], count: Int, fact: Fact) -> Bool {
   require 0 <= count <= timeline.size
 
-  if count == 0 { return fact.kind == :ordinary }
+  if count == 0 { return fact.kind != :odd }
   latest = timeline[count - 1]
   if latest.changes(fact.thing) { return latest.makes.has(fact) }
   holds_after(timeline, count - 1, fact)
 }
 
 // Whatever an event relies on is still where the earlier ones left it, and so is the morning's.
-// Loose ends are taken on trust until they're explained.
+// Odd loose ends are taken on trust until they're explained.
 pub fn is_in_place(timeline: [Event]) -> Bool {
   claim result
     == ((every i in 0..timeline.size { are_ready(timeline, i, timeline[i].needs) })
@@ -74,7 +75,11 @@ pub fn is_in_place(timeline: [Event]) -> Bool {
 pub fn are_ready(timeline: [Event], count: Int, needs: [Fact]) -> Bool {
   require 0 <= count <= timeline.size
 
-  needs.all(fact => not is_explained(timeline, fact) or holds_after(timeline, count, fact))
+  needs.all(fact => is_on_trust(timeline, fact) or holds_after(timeline, count, fact))
+}
+
+pub fn is_on_trust(timeline: [Event], fact: Fact) -> Bool {
+  fact.kind == :odd and not is_explained(timeline, fact)
 }
 
 // Every cause comes strictly before its effect.

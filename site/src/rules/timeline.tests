@@ -31,6 +31,11 @@ test "the goat can't ring the bell once she has left the square" {
   expect not is_in_place([:picnic, :speech, :bell_rope])
 }
 
+test "a mishap needs no cause, but it can be used up" {
+  expect makes_sense([:jam, :picnic]) and not is_in_place([:picnic, :jam])
+  expect makes_sense([:lantern, :tangle]) and not is_in_place([:tangle, :lantern])
+}
+
 test "the piano can't leave the hall twice" { expect not is_in_place([:last_dance, :anthem]) }
 
 // Both of these are in order and in place, since all that they need is a loose end.

@@ -1,7 +1,7 @@
 // The state of the town, and how a timeline plays forward from the evening.
 import ./events { Event, all_are_sensible }
 import ./facts { Fact, Thing, is_one_place_each, mishaps_are_pips, morning }
-import ./timeline { holds_after, makes_sense, sole_mishap }
+import ./timeline { holds_after, is_explained, makes_sense, sole_mishap }
 
 pub type World { pub readonly facts: List<Fact> }
   // Each thing is in one place at a time. Only Pip may be nowhere, as she is before her mishap.
@@ -60,7 +60,6 @@ pub fn play_forward(timeline: [Event], mishap: Fact) -> List<World> {
 
   claim every fact in morning { result[timeline.size].has(fact) }
 
-  proof is_never_undone(mishap)
   proof needs_hold(timeline, mishap)
   var worlds: List<World> = [evening_of(mishap)]
   for i, event in timeline {
@@ -68,7 +67,8 @@ pub fn play_forward(timeline: [Event], mishap: Fact) -> List<World> {
     invariant every j in 0..i { is_step(worlds[j], timeline[j], worlds[j + 1]) }
     invariant every j in 0..=i {
       every fact: Fact {
-        worlds[j].has(fact) == (fact == mishap or holds_after(timeline, j, fact))
+        worlds[j].has(fact)
+          == ((fact.kind != :mishap or fact == mishap) and holds_after(timeline, j, fact))
       }
     }
 
@@ -89,15 +89,16 @@ fn evening_of(mishap: Fact) -> World {
   World().given([mishap])
 }
 
-proof fn is_never_undone(mishap: Fact) {
-  require mishap.kind == :mishap
-  claim every event: Event { not event.changes(mishap.thing) }
-}
-
-// With no other loose end, nothing but the mishap is left on trust.
+// With no other loose end, nothing is left on trust, and no other mishap is needed.
 proof fn needs_hold(timeline: [Event], mishap: Fact) {
   require makes_sense(timeline) and sole_mishap(timeline) == mishap
   claim every i in 0..timeline.size {
-    every fact in timeline[i].needs { fact == mishap or holds_after(timeline, i, fact) }
+    every fact in timeline[i].needs {
+      (fact.kind != :mishap or fact == mishap) and holds_after(timeline, i, fact)
+    }
+  }
+
+  prove every fact: Fact { fact.kind != :mishap or not is_explained(timeline, fact) } by {
+    all_are_sensible()
   }
 }

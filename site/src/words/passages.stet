@@ -1,5 +1,5 @@
 // How each event is told. A passage may mention only what its event needs or makes, since it has
-// to be true in every tale that uses it.
+// to be true in every tale that uses it. If it uses something up, the event has to say so too.
 import ../rules/events { Event }
 import ../rules/facts { Fact }
 

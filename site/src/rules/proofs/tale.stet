@@ -65,9 +65,7 @@ proof fn part_is_ready(night: [Event], choices: [Event], count: Int, needs: [Fac
   spec done = part_of(night[..count], choices).size
   claim done <= part.size and are_ready(part, done, needs)
 
-  prove every fact in needs {
-    if is_explained(part, fact) { holds_after(part, done, fact) }
-  } by {
+  prove every fact in needs { is_on_trust(part, fact) or holds_after(part, done, fact) } by {
     still_holds(night, choices, count, fact)
   }
 }
@@ -77,7 +75,7 @@ proof fn still_holds(night: [Event], choices: [Event], count: Int, fact: Fact) {
   spec part = part_of(night, choices)
 
   require is_each_made_once(night) and 0 <= count <= night.size
-  require is_explained(part, fact) and holds_after(night, count, fact)
+  require not is_on_trust(part, fact) and holds_after(night, count, fact)
 
   spec done = part_of(night[..count], choices).size
   claim done <= part.size and holds_after(part, done, fact)
@@ -86,7 +84,7 @@ proof fn still_holds(night: [Event], choices: [Event], count: Int, fact: Fact) {
     latest = night[count - 1]
     part_grows(night, choices, count - 1)
     if latest.changes(fact.thing) {
-      prove fact.kind != :ordinary by { all_are_sensible() }
+      prove fact.kind == :odd by { all_are_sensible() }
       prove choices.has(latest)
     } else {
       still_holds(night, choices, count - 1, fact)
