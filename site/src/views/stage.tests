@@ -1,4 +1,4 @@
-import test_tabs { css, open_tab }
+import test_tabs { BrowserTab, css, open_tab, wait }
 
 with test_tabs
 
@@ -17,4 +17,19 @@ test "the pins are numbered as the list is" {
   for i, sentence in tab.texts(css(".loose-end .sentence")) {
     expect tab.is_visible("Pin {i + 1}: {sentence}")
   }
+}
+
+// Unlike `click`, this doesn't look for a part of the target that nothing covers.
+fn click_middle(tab: BrowserTab, target: Str) {
+  (spot, page) = (tab.bounding_box(target), tab.bounding_box(css("main")))
+  tab.point_at(css("main"), spot.x + spot.width / 2.0 - page.x, spot.y + spot.height / 2.0 - page.y)
+  tab.pointer_down()
+  tab.pointer_up()
+}
+
+test "a click on the goat's pin picks the goat, and not the dough behind her" {
+  tab = open_tab("/?tale=second_rise-speech")
+  wait(2s)
+  click_middle(tab, css(".stage .pin", text: "2"))
+  expect tab.texts(css(".panel h2")) == ["The goat is loose in the square."]
 }
