@@ -1,4 +1,8 @@
+import random
 import test_tabs { BrowserTab, css, open_tab, wait }
+import ../link
+import ../rules/samples { rolled }
+import ../rules/tale { Tale }
 
 with test_tabs
 
@@ -32,4 +36,47 @@ test "a click on the goat's pin picks the goat, and not the dough behind her" {
   wait(2s)
   click_middle(tab, css(".stage .pin", text: "2"))
   expect tab.texts(css(".panel h2")) == ["The goat is loose in the square."]
+}
+
+fn are_neighbors(first: Fact, second: Fact) -> Bool {
+  (a, b) = (mark(first), mark(second))
+  first != second and (a.middle() - b.middle()).abs() < 150 and (a.top() - b.top()).abs() < 250
+}
+
+// Draws unfinished tales, and keeps each that's the first to have some two pins close together.
+fn crowded_tales() -> List<Tale> {
+  var dice = random.new(1), seen = Set<(Fact, Fact)>(), kept = List<Tale>()
+  for turn in 0..300 {
+    drawn = rolled(List.filled_by(1 + turn % 4, _ => (u8(dice.below(256)), u8(dice.below(256)))))
+    (facts, known) = (drawn.unexplained(), seen.size)
+    for fact in facts {
+      for other in facts.filter(other => are_neighbors(fact, other)) { seen.add((fact, other)) }
+    }
+
+    if seen.size > known { kept.push(drawn) }
+  }
+
+  kept
+}
+
+test "nothing lies over the middle of a pin, however crowded the stage or small the window" {
+  set_time_limit(120s)
+  tab = open_tab("/")
+  for crowded in crowded_tales() {
+    tab.visit("/?tale={link.write(crowded.choices)}")
+    wait(2s)
+    facts = crowded.unexplained()
+
+    // The stage is smallest on a phone, and in the narrowest window that has the panel beside it.
+    for width in [320, 900] {
+      tab.resize(width, 800)
+      for i, fact in facts {
+        if not facts.any(other => are_neighbors(fact, other)) { continue }
+        pin = css(".stage .pin", text: "{i + 1}")
+        spot = tab.bounding_box(pin)
+        tab.point_at(pin, spot.width / 2.0, spot.height / 2.0)  // This fails if it's covered.
+        expect tab.name_of(css(".stage button:hover")) == "Pin {i + 1}: {fact.sentence}"
+      }
+    }
+  }
 }
