@@ -8,23 +8,32 @@
   flex: none;
   width: 1.9rem;
   height: 1.9rem;
-  min-height: 0;
-  padding: 0;
   border: 2px solid var(--slip);
   border-radius: 50%;
   background: var(--red);
   color: white;
   font: 700 0.95rem/1 var(--font-sans);
 }
-.stage .pin { position: absolute; translate: -50% -90%; box-shadow: 0 2px 6px #0007 }
-.stage .pin:is(:hover, [aria-pressed="true"]) { background: var(--gold); color: var(--ink); scale: 1.2 }
 
-/* A click on the figure under a pin counts as a click on the pin. */
-.stage .pin::after { content: ""; position: absolute; inset: 0 -40% -130% }
+/* A click on the figure under a pin counts as a click on the pin, unless another pin is there. The
+   button is placed by its margins, since a transform would lift that area over the other pins. */
+.pin-button {
+  --size: 1.9rem;
+  position: absolute;
+  min-height: 0;
+  margin: calc(var(--size) * -0.9) 0 0 calc(var(--size) / -2);
+  padding: 0;
+  border: 0;
+  border-radius: 50%;
+}
+.pin-button::after { content: ""; position: absolute; inset: 0 -30% -110% }
+.pin-button .pin { position: relative; z-index: 1; width: var(--size); height: var(--size); box-shadow: 0 2px 6px #0007 }
+.pin-button:is(:hover, [aria-pressed="true"]) .pin { background: var(--gold); color: var(--ink); scale: 1.2 }
 
 @media (width < 56rem) {
-  .stage .pin { width: 1.5rem; height: 1.5rem; font-size: 0.8rem }
-  .stage .pin::after { inset: -20% }
+  .pin-button { --size: 1.5rem }
+  .pin-button .pin { font-size: 0.8rem }
+  .pin-button::after { inset: -10% }
 }
 
 @media (width < 56rem) and (aspect-ratio < 2/3) {

@@ -32,7 +32,7 @@ view Pin(fact: Fact, number: Int) {
   pose = mark(fact)
 
   <button
-    class="plain pin"
+    class="plain pin-button"
     aria-label="Pin {number}: {fact.sentence}"
     aria-pressed={game.picked == fact}
     data-tip={fact.sentence}
@@ -41,6 +41,6 @@ view Pin(fact: Fact, number: Int) {
     style.top="{pose.top() * 100 / stage_height}%"
     on.click={game.pick(fact)}
   >
-    "{number}"
+    <span class="pin">"{number}"</span>
   </button>
 }
