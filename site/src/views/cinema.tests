@@ -99,3 +99,16 @@ test "a scene opens on what its event needs, before the event happens" {
   wait(1.5s)
   expect oddities(tab) == [:flood, :fireworks] and tab.texts(css(".stage .noise")) == ["Pop!"]
 }
+
+fn is_film_in_window(tab: BrowserTab, window_height: Int) -> Bool {
+  film = tab.bounding_box(css(".cinema"))
+  film.y.round() >= 0.0 and (film.y + film.height).round() <= F64(window_height)
+}
+
+test "on a phone that's held sideways, the film is in view when it starts" {
+  tab = open_tab(kite_tale)
+  tab.resize(844, 390)
+  tab.click("Undo")
+  explain(tab, "The mayor is actually awake", "A one-gun salute")
+  expect is_film_in_window(tab, 390)
+}
