@@ -112,3 +112,18 @@ test "on a phone that's held sideways, the film is in view when it starts" {
   explain(tab, "The mayor is actually awake", "A one-gun salute")
   expect is_film_in_window(tab, 390)
 }
+
+test "the whole film is in view whenever it's asked for, whatever the window's shape" {
+  set_time_limit(120s)
+  (width, height) = each((390, 800), (375, 553), (768, 1024), (667, 320), (1366, 600), (1920, 700))
+  tab = open_tab(kite_tale)
+  tab.resize(width, height)
+  tab.click("Undo")
+  explain(tab, "Explain: The mayor is actually awake", "A one-gun salute")
+  expect is_film_in_window(tab, height)
+  tab.click("Scene 9: A raft for four hands")
+  expect is_film_in_window(tab, height)
+  tab.click("Album 1/4")
+  tab.click("Watch: Pip lets go of a kite")
+  expect is_film_in_window(tab, height)
+}
