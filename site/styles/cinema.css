@@ -1,6 +1,7 @@
 /* A finished tale, playing forward. */
 .cinema { border-radius: 12px; background: var(--ink); box-shadow: 0 0 0 3px var(--ink) }
-.cinema > .picture { border-radius: 12px 12px 0 0 }
+/* In a low window, the picture shrinks to leave room for the subtitles. */
+.cinema > .picture { max-width: max(16rem, (100dvh - 10rem) * 16 / 9); margin-inline: auto; border-radius: 12px 12px 0 0 }
 
 .subtitles { display: flex; align-items: center; gap: 0.4rem 1rem; padding: 0.6rem 1rem; color: var(--slip) }
 .subtitles p { flex: 1; min-height: 4.7rem; margin: 0 }

@@ -23,12 +23,15 @@ pub view Cinema(scenes: [Scene], children: view()) {
 
   fn turn_to(wanted: Int) {
     if 0 <= wanted < scenes.size { (@index, @beat, @is_playing) = (wanted, Beat.during, false) }
+    bring_into_view()
   }
 
   fn play_or_pause() {
     if @is_over { (@index, @beat) = (0, Beat.before) }
     @is_playing = not @is_playing
   }
+
+  task appear { bring_into_view() }
 
   task play {
     run while @is_playing
@@ -41,7 +44,7 @@ pub view Cinema(scenes: [Scene], children: view()) {
 
   scene = scenes[@index]
 
-  <div class="stage cinema">
+  <div class="stage cinema" id="film">
     <Picture shot={scene.shot(@beat)} role="img" aria-label={scene.title}/>
     <div class="subtitles">
       <p role="status">
@@ -76,6 +79,9 @@ pub view Cinema(scenes: [Scene], children: view()) {
     <SceneList scenes={scenes} current={@index} on.select={turn_to(value)}/>
   </section>
 }
+
+// In a small window, the panel is a long way below the film.
+fn bring_into_view() { Window.scroll_into_view("film") }
 
 view SceneList(scenes: [Scene], current: Int, on.select: Int) {
   <ol class="scenes">
