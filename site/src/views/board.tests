@@ -1,4 +1,4 @@
-import test_tabs { css, open_tab }
+import test_tabs { css, open_tab, role, wait }
 
 with test_tabs
 
@@ -33,4 +33,12 @@ test "a loose end can be picked from the board" {
   tab = open_tab("/?tale=life_raft")
   tab.click("Explain: The piano is afloat")
   expect tab.texts(css(".panel h2")) == ["The piano is afloat."]
+}
+
+test "a chosen cause's passage can be read again by keyboard" {
+  tab = open_tab("/?tale=high_water")
+  tab.focus("Explain: A goat is in the mayor’s car")
+  tab.press("tab")
+  wait(1s)
+  expect tab.texts(role(:tooltip)) == [story(:high_water)]
 }
