@@ -1,4 +1,4 @@
-import test_tabs { css, open_tab, role }
+import test_tabs { css, open_tab, role, wait }
 import ./steps { explain, listed, oddities }
 
 with test_tabs
@@ -124,6 +124,22 @@ test "it can be played by keyboard, and each choice is its own step for Back" {
   expect tab.address() == "/?tale=high_water-last_dance"
   tab.back()
   expect tab.address() == "/?tale=high_water"
+}
+
+test "on every screen, Tab reaches each tooltip that a mouse can" {
+  set_time_limit(120s)
+  tab = open_tab(each("/", "/?tale=speech-fright", steps.kite_tale))
+
+  // The film's buttons would otherwise change while Tab is going round.
+  if tab.count(css(".cinema")) > 0 { tab.click("Pause") }
+  var tips = Set<Text>()
+  for _ in 0..tab.count(css("button, [tabindex]")) {
+    tab.press("tab")
+    wait(0.5s)
+    for tip in tab.texts(role(:tooltip)) { tips.add(tip) }
+  }
+
+  expect tips.size == tab.count(css("[data-tip]")) and not tips.is_empty()
 }
 
 test "it fits a phone at the start, in the middle and at the end" {
