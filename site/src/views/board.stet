@@ -61,7 +61,12 @@ fn string(layout: Chain, from: Slot, to: Slot) -> Text {
 view Card(knot: Knot) {
   match knot {
     :daybreak => <Snapshot shot={tableau(morning)} label="Morning"/>
-    :event(event) => <div data-tip={story(event)}>
+    :event(event) => <div
+      tabindex="0"
+      role="group"
+      aria-label={title(event)}
+      data-tip={story(event)}
+    >
       <Snapshot shot={illustration(event)} label={title(event)}/>
     </div>
     :loose_end(fact) if fact.kind == :mishap => <div class="origin">
