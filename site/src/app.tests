@@ -100,6 +100,17 @@ test "going Back while choosing closes the causes of a fact that has gone" {
   expect listed(tab) == [piano, goat, enemies] and tab.count(css(".stage .pin")) == 3
 }
 
+test "a cause that was pointed at doesn't stay on the stage after Back and Forward" {
+  tab = open_tab("/")
+  explain(tab, piano, "High water")
+  tab.click("The river is in flood")
+  tab.hover("The cloudburst")
+  tab.back()
+  tab.hover(css("h1"))
+  tab.forward()
+  expect tab.count(css(".stage .pin")) == 4
+}
+
 test "a link can't smuggle in a tale that breaks the rules" {
   set_time_limit(120s)
   tale = each("kraken", "picnic", "speech-speech", "speech-floating_gate-sluice_rope")
