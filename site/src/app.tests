@@ -1,3 +1,4 @@
+import random
 import test_tabs { css, open_tab, role, wait }
 import ./steps { explain, listed, oddities }
 
@@ -109,6 +110,27 @@ test "a cause that was pointed at doesn't stay on the stage after Back and Forwa
   tab.hover(css("h1"))
   tab.forward()
   expect tab.count(css(".stage .pin")) == 4
+}
+
+type Move = back_or_forward | pick_flood | point_at_cause | look_away
+
+test "however someone moves about, the pins come back once the pointer is away" {
+  set_time_limit(120s)
+  tab = open_tab("/")
+  explain(tab, piano, "High water")
+  var dice = random.new(1)
+  for _ in 0..200 {
+    is_at_start = tab.is_disabled("Undo")
+    match Move.all[dice.below(Move.all.size)] {
+      :back_or_forward => if is_at_start { tab.forward() } else { tab.back() }
+      :pick_flood => if not is_at_start { tab.click("Explain: The river is in flood") }
+      :point_at_cause => if tab.count(css(".cause")) > 0 { tab.hover("The cloudburst") }
+      :look_away => {
+        tab.hover(css("h1"))
+        expect tab.count(css(".stage .pin")) == if is_at_start { 3 } else { 4 }
+      }
+    }
+  }
 }
 
 test "a link can't smuggle in a tale that breaks the rules" {
