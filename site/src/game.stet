@@ -27,6 +27,13 @@ pub live picked = @current.loose_ends().first_where(fact => fact == @last_picked
 pub live offers = if @picked is some(fact) { @current.offers(fact) } else { List<Event>() }
 pub live previewed = @offers.first_where(cause => cause == @last_previewed)
 
+// Back and Forward can remove a cause's button, which then never hears the pointer leave.
+task forget_preview {
+  restart on @current.choices
+
+  @last_previewed = none
+}
+
 fn tale_in(text: Str) -> Tale? { retell(try link.read(text)) }
 
 pub fn pick(fact: Fact?) {
