@@ -82,3 +82,13 @@ test "an album from an earlier visit is read, and keeps its tale when another mi
   tab.click("Watch: Pip sneezes")
   expect tab.count(css(".scene")) == 10
 }
+
+test "a saved record that doesn't play isn't shown, and doesn't keep a real tale out" {
+  tab = open_tab("/")
+  tab.store(:local, "album", `{"best":[{"mishap":"kite","choices":["picnic"]}]}`)
+  finish_in_nine(tab)
+  expect scores(tab, 1) == ["Not yet told", "9 causes", "Not yet told", "Not yet told"]
+  tab.click("Album 1/4")
+  tab.click("Watch: Pip lets go of a kite")
+  expect tab.count(css(".scene")) == 11
+}
