@@ -12,7 +12,7 @@ live linked_tale = tale_in(router.query("tale") else "")
 pub live is_link_broken = @linked_tale is none
 pub live current = @linked_tale else Tale()
 
-live album = storage.slot("album", Records())
+live album = storage.slot("album", Records(), from_text: records.read)
 pub live best = @album.value
 
 // This changes whenever a tale is opened, even the same one, so that its film starts afresh.

@@ -2,7 +2,7 @@
 import json { Json }
 import ./events { Event }
 import ./facts { Fact }
-import ./tale { Tale }
+import ./tale { Tale, retell }
 
 // Every mishap has a tale this short, and none has a shorter one. A test searches to make sure.
 pub const fewest_causes = 8
@@ -11,6 +11,9 @@ pub const mishaps = Fact.all.filter(fact => fact.kind == :mishap)
 
 pub data Record { mishap: Fact, choices: List<Event> }
 Record is Json
+
+// Whether the choices would all be offered, and make a finished tale that begins with the mishap.
+fn Record.plays(self) -> Bool { retell(@choices) is some(told) and told.mishap() == @mishap }
 
 pub type Records { pub readonly best: List<Record> = [] }
   // A best tale is never lost, or replaced by a longer one.
@@ -25,6 +28,21 @@ pub type Records { pub readonly best: List<Record> = [] }
 pub Records is Json
 
 pub fn Records.new() -> Records { Records {} }
+
+// Reads a saved album, which an edit or another version of the page may have spoiled.
+pub fn read(text: Str) -> Records? {
+  spec saved = json.try_decode<Records>(text)
+  claim (result is none) == (saved is none)
+
+  // It keeps every record that plays, and no other.
+  claim if result is some(album) and saved is some(whole) {
+    every record: Record {
+      album.best.has(record) == (whole.best.has(record) and record.plays())
+    }
+  }
+
+  json.try_decode<Records>(text)
+}
 
 // The album is read from the browser, so it may have several records for one mishap.
 pub fn Records.of(self, mishap: Fact) -> Record? {
