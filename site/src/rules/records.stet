@@ -41,7 +41,8 @@ pub fn read(text: Str) -> Records? {
     }
   }
 
-  json.try_decode<Records>(text)
+  found = try json.try_decode<Records>(text)
+  Records { best: found.best.filter(record => record.plays()) }
 }
 
 // The album is read from the browser, so it may have several records for one mishap.

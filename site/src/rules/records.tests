@@ -50,6 +50,17 @@ test "the shortest tale is kept even if a saved album has a longer one ahead of 
   expect records.of(:kite)?.choices == in_eight
 }
 
+test "a saved record counts only if it's a finished tale of its own mishap" {
+  good = Record { mishap: :kite, choices: in_nine }
+  bad = each(
+    Record { mishap: :kite, choices: [] },
+    Record { mishap: :kite, choices: all_but_the_mayor },
+    Record { mishap: :kite, choices: in_eight.reversed() },
+    Record { mishap: :ball, choices: in_eight },
+  )
+  expect read(json.encode(Records { best: [bad, good] }))?.best == [good]
+}
+
 test "of two tales that are equally short, the newer is kept" {
   by_rocket = all_but_the_mayor + [Event.alarm_clock, Event.bullseye]
   var records = Records()
