@@ -15,6 +15,17 @@ in this browser. The tale itself is in the address, so Back takes a step back an
 
 It's written in Stet, whose pages are experimental. It has been tried only in Chromium.
 
+## Questions for the owner
+
+- **Should a friend's tale be able to enter your album?** Watching a link doesn't add it, but Undo
+  and choosing its last cause again does, and that replaces a tale of your own of the same length.
+  Stopping that would mean remembering which choices were made in this browser.
+- **Should one unknown cause hide the whole album?** It does, as it would after going back to a
+  version with fewer causes. The next finished tale starts a new album, and the old text is kept in
+  the browser as `album.unread`, where no player will find it. It could be read a record at a time.
+- **Should the picture show one moment while you choose?** It shows all the loose ends together,
+  though they belong to different moments, so it can show the same goat twice.
+
 ## How the brief was read
 
 - **Order** comes from cause and effect, and not from a clock. An event comes after what it needs,
@@ -22,9 +33,8 @@ It's written in Stet, whose pages are experimental. It has been tried only in Ch
 - **Locations:** each thing is in one place at a time, and each fact is brought about once.
 - **There are no dead ends.** A cause that fits so far is still ruled out if the rest of the night
   couldn't then be traced to one mishap. The page lists what it rules out, and why.
-- One mishap may set off several events. Watching a tale from a link doesn't add it to the album.
-- While you choose, the picture shows all the loose ends together, though they belong to different
-  moments. So it can show the same goat twice.
+- One mishap may set off several events. If one of them uses it up, as the goat does the sandwich,
+  that one comes last.
 
 ## The rules, and how they're kept
 
@@ -33,7 +43,7 @@ cause, all the earlier choices, and one mishap as its only loose end. The cause 
 such a night has passed a check. It's proved that no tale can exist without one, and so in any tale:
 
 - Every cause comes before its effects, and no chain of causes leads back to where it began.
-- Whatever an event needs is either a loose end, or still where the earlier events left it.
+- Whatever an event needs is either yet to be explained, or still where the earlier events left it.
 - No fact is brought about twice.
 
 **Proved.**
@@ -51,14 +61,15 @@ such a night has passed a check. It's proved that no tale can exist without one,
 - **The album.** Entering a tale never loses a mishap's best, or replaces it with a longer one. A
   finished tale is kept unless its mishap has a shorter one, so the newer wins a tie. Other mishaps
   keep theirs, and an unfinished tale changes nothing. Only choosing a cause can save the album.
+  Reading a saved album keeps each record that plays as a finished tale of its mishap, and no other.
 
 **Where the proofs stop.**
 
 - They're about calls that return. That the search ends, and doesn't panic, is only tested.
 - They end at the lists of offers, scenes and records. No claim says what a view draws from those.
-- They share the tables, and the short definitions of "causes" and "loose end", with the code.
-- A saved album is taken on trust, and one that can't be read shows as empty. If two tabs finish a
-  tale within a few milliseconds, the browser may keep only one.
+- They share the tables, and the short definitions of "causes" and "loose end", with the code. So
+  they can't tell if a passage says that something happens which the table of events leaves out.
+- If two tabs finish a tale within a few milliseconds, the browser may keep only one.
 
 **Only tested.**
 
@@ -72,6 +83,8 @@ such a night has passed a check. It's proved that no tale can exist without one,
   draws a thing twice, and that the last is the very picture that the page opens on.
 - The reasons for ruling a cause out, the links, that the page enters each tale that you finish in
   the saved album, and what the page shows.
+- No pin hides the middle of another, Tab reaches every tooltip, and the film comes into view when
+  it starts or you pick a scene.
 
 Whether each passage and drawing suits its event was checked only by eye.
 
@@ -85,7 +98,8 @@ Whether each passage and drawing suits its event was checked only by eye.
 | film, chain, link | A tale as scenes, as a diagram and as an address |
 | game, app, views/ | The page's state and its views. Their styles are in site/styles |
 
-To add a cause, give it a row in rules/events, words/passages and art/cues.
+To add a cause, give it a row in rules/events, words/passages and art/cues. Removing a cause, or
+changing what one needs or makes, can spoil people's links and drop tales from their albums.
 
 The page uses Stet's look, icons, dialog, toasts and tooltips. It leaves out extra/undo, since the
 address holds the history, and extra/zoomable, since the story moves the camera and the diagram
