@@ -82,29 +82,11 @@ proof fn still_holds(night: [Event], choices: [Event], count: Int, fact: Fact) {
 
   if count > 0 {
     latest = night[count - 1]
-    part_grows(night, choices, count - 1)
     if latest.changes(fact.thing) {
       prove fact.kind == :odd by { all_are_sensible() }
       prove choices.has(latest)
     } else {
       still_holds(night, choices, count - 1, fact)
-    }
-  }
-}
-
-// Each chosen event of the night takes the next place in the part.
-proof fn part_grows(night: [Event], choices: [Event], count: Int) {
-  require 0 <= count <= night.size
-
-  spec part = part_of(night, choices)
-  spec done = part_of(night[..count], choices).size
-  claim done <= part.size
-  claim if count < night.size {
-    next = part_of(night[..count + 1], choices).size
-    if choices.has(night[count]) {
-      next == done + 1 and done < part.size and part[done] == night[count]
-    } else {
-      next == done
     }
   }
 }
