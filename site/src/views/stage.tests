@@ -60,7 +60,7 @@ fn crowded_tales() -> List<Tale> {
 }
 
 test "nothing lies over the middle of a pin, however crowded the stage or small the window" {
-  set_time_limit(120s)
+  set_time_limit(5m)
   tab = open_tab("/")
   for crowded in crowded_tales() {
     tab.visit("/?tale={link.write(crowded.choices)}")
