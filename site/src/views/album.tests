@@ -92,3 +92,40 @@ test "a saved record that doesn't play isn't shown, and doesn't keep a real tale
   tab.click("Watch: Pip lets go of a kite")
   expect tab.count(css(".scene")) == 11
 }
+
+const starred_sneeze = `{"mishap":"sneeze","choices":["catapult","reflection","fright","rescue","sluice_rope","inspection","bless_you","current"]}`
+
+fn open_with_album(saved: Str) -> BrowserTab {
+  tab = open_tab("/")
+  tab.store(:local, "album", saved)
+  tab.reload()
+  tab
+}
+
+test "a starred tale outlasts the records beside it that can't be read" {
+  set_time_limit(120s)
+  entries = each(
+    starred_sneeze + `,{"mishap":"ball","choices":["kraken"]}`,
+    `{"mishap":"banana","choices":[]},{"mishap":"kite"},7,null,` + starred_sneeze,
+  )
+  tab = open_with_album(`{"best":[` + entries + "]}")
+  expect scores(tab, 1) == ["Not yet told", "Not yet told", "Not yet told", "8 causes ★"]
+  tab.click("Album 1/4")
+  tab.click("Watch: Pip sneezes")
+  expect tab.count(css(".scene")) == 10 and tab.is_visible("Scene 1: Pip sneezes")
+
+  tab.visit("/?tale=life_raft-mother-cloudburst-lantern-clean_sweep-floating_gate-reflection")
+  explain(tab, "The mayor is actually awake", "A one-gun salute")
+  tab.reload()
+  expect scores(tab, 2) == ["Not yet told", "8 causes ★", "Not yet told", "8 causes ★"]
+}
+
+test "saved text that isn't an album is set aside when the next tale starts a new one" {
+  set_time_limit(120s)
+  saved = each("not JSON", `{"best":7}`, "[" + starred_sneeze + "]", `{"best":[` + starred_sneeze)
+  tab = open_with_album(saved)
+  expect scores(tab, 0).all(score => score == "Not yet told")
+  finish_in_eight(tab)
+  expect scores(tab, 1) == ["Not yet told", "8 causes ★", "Not yet told", "Not yet told"]
+  expect tab.stored(:local, "album.unread") == saved
+}
