@@ -29,15 +29,27 @@ pub Records is Json
 
 pub fn Records.new() -> Records { Records {} }
 
+// A saved album whose entries haven't been read yet, and may be anything.
+data Unread is Json { best: List<json.RawJson> = [] }
+
 // Reads a saved album, which an edit or another version of the page may have spoiled.
 pub fn read(text: Str) -> Records? {
-  spec saved = json.try_decode<Records>(text)
-  claim (result is none) == (saved is none)
+  spec intact = json.try_decode<Records>(text)
+  spec unread = json.try_decode<Unread>(text)
+  claim (result is none) == (intact is none and unread is none)
 
   // It keeps every record that plays, and no other.
-  claim if result is some(album) and saved is some(whole) {
+  claim if result is some(album) and intact is some(saved) {
     every record: Record {
-      album.best.has(record) == (whole.best.has(record) and record.plays())
+      album.best.has(record) == (saved.best.has(record) and record.plays())
+    }
+  }
+
+  // It does so even if other entries can't be read.
+  claim if result is some(album) and intact is none and unread is some(saved) {
+    every record: Record {
+      is_saved = any entry in saved.best { json.try_decode<Record>(entry.text()) == record }
+      album.best.has(record) == (is_saved and record.plays())
     }
   }
 

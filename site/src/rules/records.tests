@@ -68,3 +68,31 @@ test "of two tales that are equally short, the newer is kept" {
   records.enter(told(by_rocket))
   expect records.best == [Record { mishap: :kite, choices: by_rocket }]
 }
+
+// What an edit or another version of the page might leave in an album.
+type Spoiled =
+  | any_json(json.Sample)
+  | mishap(Text)
+  | cause(Text)
+  | choices(json.Sample)
+  | no_choices
+
+fn Spoiled.text(self) -> Text {
+  match self {
+    :any_json(value) => value.tree().json()
+    :mishap(name) => json.fill(`{"mishap": ?, "choices": []}`, name)
+    :cause(name) => json.fill(`{"mishap": "kite", "choices": [?]}`, name)
+    :choices(value) => json.fill(`{"mishap": "kite", "choices": ?}`, value.tree())
+    :no_choices => `{"mishap": "kite"}`
+  }
+}
+
+test "a good record is read, whatever comes before and after it" (
+  before: List<Spoiled>,
+  after: List<Spoiled>,
+) {
+  set_time_limit(120s)
+  good = Record { mishap: :kite, choices: in_eight }
+  entries = before.map(it => it.text()) + [json.encode(good)] + after.map(it => it.text())
+  expect read(`{"best":[` + entries.join(",") + "]}")?.best == [good]
+}
