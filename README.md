@@ -20,11 +20,15 @@ It's written in Stet, whose pages are experimental. It has been tried only in Ch
 - **Should a friend's tale be able to enter your album?** Watching a link doesn't add it, but Undo
   and choosing its last cause again does, and that replaces a tale of your own of the same length.
   Stopping that would mean remembering which choices were made in this browser.
-- **Should one unknown cause hide the whole album?** It does, as it would after going back to a
-  version with fewer causes. The next finished tale starts a new album, and the old text is kept in
-  the browser as `album.unread`, where no player will find it. It could be read a record at a time.
 - **Should the picture show one moment while you choose?** It shows all the loose ends together,
   though they belong to different moments, so it can show the same goat twice.
+
+## The album
+
+- **A good tale is never lost because of another record.** An entry that can't be read or doesn't
+  play is left out, and every other is kept. The next save drops what was left out.
+- Saved text that isn't an album at all shows as an empty one. The next finished tale starts a new
+  album, and the old text is kept in the browser as `album.unread`.
 
 ## How the brief was read
 
@@ -61,7 +65,8 @@ such a night has passed a check. It's proved that no tale can exist without one,
 - **The album.** Entering a tale never loses a mishap's best, or replaces it with a longer one. A
   finished tale is kept unless its mishap has a shorter one, so the newer wins a tie. Other mishaps
   keep theirs, and an unfinished tale changes nothing. Only choosing a cause can save the album.
-  Reading a saved album keeps each record that plays as a finished tale of its mishap, and no other.
+  Reading a saved album keeps each record that plays as a finished tale of its mishap, and no other,
+  even if some entries can't be read. That any JSON at all counts as an entry is only tested.
 
 **Where the proofs stop.**
 

@@ -53,8 +53,15 @@ pub fn read(text: Str) -> Records? {
     }
   }
 
-  found = try json.try_decode<Records>(text)
-  Records { best: found.best.filter(record => record.plays()) }
+  // Trying the whole album first lets `stet check` refuse a change that would spoil saved ones.
+  found = json.try_decode<Records>(text)?.best else try salvage(text)
+  Records { best: found.filter(record => record.plays()) }
+}
+
+// Reads the entries one at a time, and leaves out those that aren't records.
+fn salvage(text: Str) -> List<Record>? {
+  album = try json.try_decode<Unread>(text)
+  album.best.filter_map(entry => json.try_decode<Record>(entry.text()))
 }
 
 // The album is read from the browser, so it may have several records for one mishap.

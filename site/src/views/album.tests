@@ -129,3 +129,19 @@ test "saved text that isn't an album is set aside when the next tale starts a ne
   expect scores(tab, 1) == ["Not yet told", "8 causes ★", "Not yet told", "Not yet told"]
   expect tab.stored(:local, "album.unread") == saved
 }
+
+// The page reads with the browser's own parser, which the tests of the rules don't.
+test "a starred tale outlasts an entry that strains the JSON reader" {
+  set_time_limit(120s)
+  entry = each(
+    "[".repeat(100_000) + "]".repeat(100_000),
+    `{"mishap":"kite","choices":` + "[".repeat(5_000) + "]".repeat(5_000) + "}",
+    `{"mishap":"kite","mishap":"ball","choices":[]}`,
+    `{"mishap":"\ud800","choices":["\u0000"]}`,
+    `{"__proto__":null,"toJSON":1,"mishap":"constructor","choices":["toString"]}`,
+    "1e999",
+  )
+  tab = open_with_album(`{"best":[` + entry + "," + starred_sneeze + "]}")
+  finish_in_eight(tab)
+  expect scores(tab, 2) == ["Not yet told", "8 causes ★", "Not yet told", "8 causes ★"]
+}
