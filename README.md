@@ -17,14 +17,13 @@ It's written in Stet, whose pages are experimental. It has been tried only in Ch
 
 ## Questions for the owner
 
-- **Should a friend's tale be able to enter your album?** Watching a link doesn't add it, but Undo
-  and choosing its last cause again does, and that replaces a tale of your own of the same length.
-  Stopping that would mean remembering which choices were made in this browser.
 - **Should the picture show one moment while you choose?** It shows all the loose ends together,
   though they belong to different moments, so it can show the same goat twice.
 
 ## The album
 
+- **A tale is yours once you choose its last cause,** however you came by the rest, and the newer
+  wins a tie. Watching a link adds nothing.
 - **A good tale is never lost because of another record.** An entry that can't be read or doesn't
   play is left out, and every other is kept. The next save drops what was left out.
 - Saved text that isn't an album at all shows as an empty one. The next finished tale starts a new

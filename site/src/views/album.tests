@@ -52,6 +52,26 @@ test "a copied link plays for a friend, but doesn't fill their album" {
   expect scores(friend, 0).all(score => score == "Not yet told")
 }
 
+fn watch_kite_tale(tab: BrowserTab) -> Text {
+  tab.click("Album 1/4")
+  tab.click("Watch: Pip lets go of a kite")
+  tab.address()
+}
+
+test "a friend's tale is yours once you choose its last cause, and then wins a tie" {
+  set_time_limit(120s)
+  tab = open_tab("/")
+  finish_in_nine(tab)
+  own = tab.address()
+  friends = own.replace("tangle", "bullseye")
+  tab.visit(friends)
+  expect watch_kite_tale(tab) == own
+  tab.visit(friends)
+  tab.click("Undo")
+  explain(tab, "The bell is ringing", "Bullseye")
+  expect watch_kite_tale(tab) == friends
+}
+
 test "two tabs fill the same album" {
   first = open_tab("/")
   second = open_tab("/?tale=catapult-reflection-fright-rescue-sluice_rope-inspection-bless_you")
