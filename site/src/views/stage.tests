@@ -3,6 +3,7 @@ import test_tabs { BrowserTab, css, open_tab, wait }
 import ../link
 import ../rules/samples { rolled }
 import ../rules/tale { Tale }
+import ../steps { oddities }
 
 with test_tabs
 
@@ -21,6 +22,11 @@ test "the pins are numbered as the list is" {
   for i, sentence in tab.texts(css(".loose-end .sentence")) {
     expect tab.is_visible("Pin {i + 1}: {sentence}")
   }
+}
+
+test "the accidental duet leaves one piano in the town" {
+  tab = open_tab("/?tale=duet")
+  expect oddities(tab).filter(fact => fact.thing == :piano) == [:piano_in_square]
 }
 
 // Unlike `click`, this doesn't look for a part of the target that nothing covers.
