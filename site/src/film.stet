@@ -2,7 +2,7 @@
 import ./art/camera { Camera, framing }
 import ./art/cues
 import ./art/marks { mark }
-import ./art/shot { Light, Shot, back_to_front, climax, close_up, draws, tableau }
+import ./art/shot { Light, Shot, climax, close_up, draws, tableau }
 import ./rules/events { Event }
 import ./rules/facts { Fact, morning }
 import ./rules/tale { Tale }
@@ -79,13 +79,15 @@ fn opening(mishap: Fact, evening: World) -> Scene {
   }
 
   wide = shot_of(evening, [mishap], :dusk, Camera {})
-  near = Shot { ..wide, camera: close_up(mishap).camera }
+  near = shot_of(evening, [mishap], :dusk, close_up(mishap).camera)
+  var during = copy near
+  during.noise = "Oops."
   Scene {
     time: "8:00 pm",
     title: mishap.sentence,
     story: passages.beginning(mishap),
     before: wide,
-    during: Shot { ..near, noise: "Oops." },
+    during,
     after: near,
   }
 }
@@ -129,5 +131,5 @@ fn shot_of(world: World, needed: [Fact], light: Light, camera: Camera) -> Shot {
   }
 
   shown = world.facts.filter(fact => fact.kind != :mishap or needed.has(fact))
-  Shot { light, poses: back_to_front(shown.map(mark)), camera }
+  Shot(light, shown.map(mark), camera)
 }

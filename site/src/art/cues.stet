@@ -1,10 +1,19 @@
 // The height of each event: the noise that it makes, and where its cast are at that instant.
 import ../rules/events { Event }
 import ../rules/facts { Fact }
-import ./marks { Pose, mark }
+import ./marks { Pose, is_one_pose_each, mark }
 
 pub fn noise(event: Event) -> Str { cue(event).0 }
-pub fn cast(event: Event) -> List<Pose> { cue(event).1 }
+
+pub fn cast(event: Event) -> List<Pose> {
+  claim is_one_pose_each(result)
+
+  prove is_each_cast_once
+  prove every other: Event { Event.all.has(other) }
+  cue(event).1
+}
+
+const is_each_cast_once = Event.all.all(event => is_one_pose_each(cue(event).1))
 
 fn at(fact: Fact, x: Int, y: Int, percent: Int, tilt: Int = 0) -> Pose {
   Pose { fact, x, y, percent, tilt }

@@ -6,6 +6,10 @@ pub data Pose { fact: Fact, x: Int, y: Int, percent: Int, tilt: Int, is_mirrored
 
 pub fn Pose.mirrored(self) -> Pose { Pose { ..self, is_mirrored: true } }
 
+pub fn is_one_pose_each(poses: [Pose]) -> Bool {
+  poses.all(pose => poses.all(other => pose == other or pose.fact.thing != other.fact.thing))
+}
+
 // The bent palm is the one figure that isn't above its own feet.
 pub fn Pose.middle(self) -> Int {
   if @fact == :palm_bent { @x + 240 } else { @x }
