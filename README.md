@@ -15,10 +15,19 @@ in this browser. The tale itself is in the address, so Back takes a step back an
 
 It's written in Stet, whose pages are experimental. It has been tried only in Chromium.
 
-## Questions for the owner
+## The picture while you choose
 
-- **Should the picture show one moment while you choose?** It shows all the loose ends together,
-  though they belong to different moments, so it can show the same goat twice.
+- **The town never shows a thing in two places.** If several unexplained facts have the same thing,
+  the town shows the earliest, and each of the others gets a frame under it, labeled "Later". A fact
+  returns to the town once no earlier one is left unexplained.
+- "A goat is in the mayor's car" has both the goat and the car, on the riverbank, so it's later if
+  either is somewhere earlier. It shares one car with "The car is stuck on the riverbank".
+- A thing that the tale needs in its ordinary place is drawn there unless the town has it elsewhere.
+  That never sends a fact to a frame. The lump that holds the enemies is torn off the loose dough,
+  so both can show.
+- **Every unexplained fact has exactly one pin,** in the town or in its frame, and a click anywhere
+  in a frame picks its fact. A preview hides the pins and the frames, and nothing shifts.
+- The picture's description for a screen reader says which facts are later.
 
 ## The album
 
@@ -61,6 +70,9 @@ such a night has passed a check. It's proved that no tale can exist without one,
 - **The film.** It has the mishap, then one scene for each event in the checked order, and then a
   picture with those three facts. An event's scene has its title, passage and noise. Its first and
   last pictures have just what's true before and after it, apart from Pip, who comes and goes.
+- **The pictures.** No picture has a thing in two places, whether it's the town, a preview, a
+  thumbnail or the film. Each unexplained fact is either in the town or among those to be framed, and
+  never both, and its frame's picture has it. Which of the two it gets is only tested.
 - **The album.** Entering a tale never loses a mishap's best, or replaces it with a longer one. A
   finished tale is kept unless its mishap has a shorter one, so the newer wins a tie. Other mishaps
   keep theirs, and an unfinished tale changes nothing. Only choosing a cause can save the album.
@@ -81,10 +93,11 @@ such a night has passed a check. It's proved that no tale can exist without one,
   nights by playing forward at random, and then tells them backward.
 - The table of events is sensible: an event needs to know where a thing is to move it, every cause
   has a part in some night, every tale has a flood, and the palm and the car end where the opening
-  picture has them.
+  picture has them. A thing moves only forward through the table of facts, whose order says what's
+  earlier.
 - 8 causes is the fewest, and each mishap has such a tale. The test tries every tale up to that length.
-- The rest of the film: the middle picture of each scene, the light and the clock, that no picture
-  draws a thing twice, and that the last is the very picture that the page opens on.
+- The rest of the film: the middle picture of each scene, the light and the clock, and that the last
+  is the very picture that the page opens on.
 - The reasons for ruling a cause out, the links, that the page enters each tale that you finish in
   the saved album, and what the page shows.
 - No pin hides the middle of another, Tab reaches every tooltip, and the film comes into view when

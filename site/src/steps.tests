@@ -13,7 +13,8 @@ pub fn explain(tab: BrowserTab, fact: Str, cause: Str) {
 // What the large picture draws, apart from whatever is in its ordinary place.
 pub fn oddities(tab: BrowserTab) -> List<Fact> {
   Fact.all.filter(
-    fact => fact.kind != :ordinary and tab.count(css(".stage [data-fact={fact.name}]")) > 0
+    fact => fact.kind != :ordinary
+      and tab.count(css(":is(.town, .cinema) [data-fact={fact.name}]")) > 0
   )
 }
 

@@ -1,6 +1,7 @@
-/* The large picture. Only this one moves, and thumbnails keep still. */
-.stage { grid-area: stage; position: relative; align-self: start; width: 100% }
-.stage > .picture { border-radius: 12px; box-shadow: 0 0 0 3px var(--ink) }
+/* The large picture and its frames. Only these move, and thumbnails keep still. */
+.stage { grid-area: stage; align-self: start; width: 100% }
+.town { position: relative }
+.town > .picture, .stage > .picture { border-radius: 12px; box-shadow: 0 0 0 3px var(--ink) }
 
 .pin {
   display: grid;
@@ -30,7 +31,29 @@
 .pin-button .pin { position: relative; z-index: 1; width: var(--size); height: var(--size); box-shadow: 0 2px 6px #0007 }
 .pin-button:is(:hover, [aria-pressed="true"]) .pin { background: var(--gold); color: var(--ink); scale: 1.2 }
 
+/* The frames keep to one row, and keep their room while a preview hides them. */
+.frames { display: flex; gap: 0.6rem; padding-top: 0.7rem }
+.frames.hidden { visibility: hidden }
+.frame {
+  position: relative;
+  display: grid;
+  grid-template: 1fr 1fr / minmax(0, 9.5rem) auto;
+  justify-items: center;
+  min-width: 0;
+  border: 2px solid var(--ink);
+  border-radius: 9px;
+  background: var(--slip);
+}
+.frame .picture { grid-row: span 2; align-self: center; border-radius: 7px 0 0 7px }
+.frame .when { align-self: end; padding: 0 0.6rem 0.2rem; font: italic 700 1rem/1 var(--font-heading) }
+
+/* A click anywhere in a frame counts as a click on its pin. */
+.frame .pin-button { position: static; align-self: start; margin: 0 }
+.frame .pin-button::after { inset: 0 }
+
 @media (width < 56rem) {
+  .frame { grid-template-columns: minmax(0, 6.2rem) auto }
+  .frame .when { padding-inline: 0.3rem; font-size: 0.8rem }
   .pin-button { --size: 1.5rem }
   .pin-button .pin { font-size: 0.8rem }
   .pin-button::after { inset: -10% }
@@ -38,7 +61,9 @@
 
 @media (width < 56rem) and (aspect-ratio < 2/3) {
   .stage { position: sticky; top: 3px; z-index: 1 }
+  .stage:has(.frames) { padding-bottom: 0.3rem; background: var(--paper) }
   .panel * { scroll-margin-top: calc(56vw + 3rem) }
+  .stage:has(.frames) ~ .panel * { scroll-margin-top: calc(56vw + 7.75rem) }
 }
 
 @media (prefers-reduced-motion: no-preference) {

@@ -22,17 +22,11 @@ pub view Picture(shot: Shot, ...svg) {
       if shot.poses.any(pose => pose.fact.kind == :mishap) {
         <g class="actor" transform="translate({pip.x} {pip.y}) scale(1.1)"><Pip/></g>
       }
-      // A thing keeps its element from shot to shot, and a tableau may show it more than once.
-      for i, pose in shot.poses key (pose.fact.thing, earlier_appearances(shot.poses, i)) {
-        <Actor pose={pose}/>
-      }
+      // A thing keeps its element from shot to shot.
+      for pose in shot.poses key pose.fact.thing { <Actor pose={pose}/> }
     </g>
     if shot.noise is some(noise) { <text class="noise" x="60" y="190">{noise}</text> }
   </svg>
-}
-
-fn earlier_appearances(poses: [Pose], index: Int) -> Int {
-  poses[..index].count(pose => pose.fact.thing == poses[index].fact.thing)
 }
 
 view Actor(pose: Pose) {

@@ -3,6 +3,7 @@ import ../rules/events { Event }
 import ../rules/facts { Fact, is_one_place_each, morning }
 import ../rules/tale { Tale }
 import ../rules/timeline { is_needed }
+import ../rules/world { World }
 import ./camera { Camera, framing }
 import ./cues
 import ./marks { Pose, is_one_pose_each, mark }
@@ -40,17 +41,25 @@ fn fit_one_picture(facts: [Fact]) -> Bool {
   is_one_place_each(facts) and not (facts.has(:goat_in_car) and is_car_away)
 }
 
+spec fn is_implied(fact: Fact, facts: [Fact]) -> Bool {
+  facts.has(fact)
+    or (fact == :car_on_bank and facts.has(:goat_in_car))
+    or (fact == :flood and facts.any(is_afloat))
+}
+
 // Adds what the facts can't be drawn without, and the fixtures that are always in view.
 fn with_setting(facts: [Fact]) -> List<Fact> {
   proved require fit_one_picture(facts)
   claim is_one_place_each(result)
   claim every fact in facts { fact.kind == :ordinary or result.has(fact) }
+  claim every fact in result { fact.kind == :ordinary or is_implied(fact, facts) }
 
   var shown: List<Fact> = facts
   if facts.has(:goat_in_car) { bring_on(edit shown, :car_on_bank) }
   if facts.any(is_afloat) { bring_on(edit shown, :flood) }
   for fixture in [Fact.palm_upright, Fact.bell_silent] {
     invariant is_one_place_each(shown)
+    invariant every fact in shown { fact.kind == :ordinary or is_implied(fact, facts) }
 
     if not shown.any(fact => fact.thing == fixture.thing) { shown.push(fixture) }
   }
@@ -73,10 +82,11 @@ fn bring_on(edit shown: List<Fact>, support: Fact) {
   if not shown.has(support) { shown.push(support) }
 }
 
-// Shows all the facts at once, whatever hours they belong to.
+// Shows all the facts at once.
 pub fn tableau(facts: [Fact]) -> Shot {
   proved require fit_one_picture(facts)
   claim every fact in facts { fact.kind == :ordinary or draws(result, fact) }
+  claim every pose in result.poses { pose.fact.kind == :ordinary or is_implied(pose.fact, facts) }
 
   light: Light = if facts.all(fact => morning.has(fact)) {
     :morning
@@ -89,14 +99,54 @@ pub fn tableau(facts: [Fact]) -> Shot {
   Shot(light, with_setting(facts).map(mark), Camera {})
 }
 
-// The town wound back as far as the tale goes: its loose ends, and whatever is home again.
+// Whether a loose end has something that the fact shows, at an earlier point of its night.
+fn is_later(fact: Fact, loose: [Fact]) -> Bool {
+  loose.any(
+    other => other.precedes(fact) or (fact == :goat_in_car and other.precedes(:car_on_bank))
+  )
+}
+
+fn earliest_of(loose: [Fact]) -> List<Fact> {
+  claim every fact: Fact {
+    result.has(fact) == (loose.has(fact) and not is_later(fact, loose))
+  }
+
+  claim fit_one_picture(result)
+
+  prove every fact: Fact {
+    fact.thing != :car or fact == :car_on_bank or fact.precedes(:car_on_bank)
+  }
+
+  loose.filter(fact => not is_later(fact, loose))
+}
+
+// The unexplained facts that are left out of the town, and get a frame each.
+pub fn later_facts(tale: Tale) -> List<Fact> {
+  tale.unexplained().filter(fact => is_later(fact, tale.loose_ends()))
+}
+
+// The town wound back as far as the tale goes: its earliest loose ends, and whatever is home again.
 pub fn wound_back(tale: Tale) -> Shot {
-  loose = tale.loose_ends()
-  at_home = Fact.all.filter(fact => fact.kind == :ordinary and is_needed(tale.events, fact))
-  tableau(loose + at_home.filter(fact => not loose.any(other => other.thing == fact.thing)))
+  // Every unexplained fact is either in the town or in a frame, and never in both.
+  claim every fact in tale.unexplained() { draws(result, fact) != later_facts(tale).has(fact) }
+
+  earliest = earliest_of(tale.loose_ends())
+  at_home = World().facts.filter(fact => is_needed(tale.events, fact))
+  tableau(with_those_at_home(earliest, at_home))
+}
+
+fn with_those_at_home(away: [Fact], at_home: [Fact]) -> List<Fact> {
+  proved require fit_one_picture(away) and is_one_place_each(at_home)
+  proved require every fact in at_home { fact.kind == :ordinary }
+  claim fit_one_picture(result)
+  claim every fact: Fact { fact.kind == :ordinary or result.has(fact) == away.has(fact) }
+
+  away + at_home.filter(fact => not away.any(other => other.thing == fact.thing))
 }
 
 pub fn close_up(fact: Fact) -> Shot {
+  claim fact.kind == :ordinary or draws(result, fact)
+
   subjects: List<Pose> = if fact.kind == :mishap {
     [mark(fact), pip, riverbed]
   } else {

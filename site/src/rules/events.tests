@@ -10,6 +10,12 @@ test "an event says where each thing was before it moves it, and moves it to one
   }
 }
 
+test "an event moves a thing only forward through the table of facts" {
+  for event in Event.all {
+    for made in event.makes { expect event.needs.any(need => need.precedes(made)) }
+  }
+}
+
 test "nothing happens on an ordinary evening, and all that happens is odd" {
   for event in Event.all {
     expect event.needs.any(fact => fact.kind != :ordinary)

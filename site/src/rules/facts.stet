@@ -21,6 +21,7 @@ pub table Thing | label: Str {
 // thing that just happens, and a tale is allowed one.
 pub type Kind = ordinary | odd | mishap
 
+// A thing's facts are listed in the order that it can go through them in a night.
 pub table Fact     | thing: Thing | kind: Kind | sentence: Str {
   piano_in_hall    | :piano       | :ordinary  | "The piano is in the dance hall"
   piano_in_square  | :piano       | :odd       | "The piano is out in the square"
@@ -67,6 +68,9 @@ pub table Fact     | thing: Thing | kind: Kind | sentence: Str {
   sandwich_eaten   | :child       | :odd       | "Pip’s sandwich has been eaten"
   kite_caught      | :child       | :odd       | "Pip’s kite is caught in the bell"
 }
+
+// Whether both are about one thing, and this is the earlier point of its night.
+pub fn Fact.precedes(self, other: Fact) -> Bool { @thing == other.thing and Int(self) < Int(other) }
 
 // These are the facts of the opening picture, which every tale has to end with.
 pub const morning: List<Fact> = [:piano_in_palm, :goat_in_car, :engaged]

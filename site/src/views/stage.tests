@@ -1,9 +1,10 @@
 import random
 import test_tabs { BrowserTab, css, open_tab, wait }
 import ../link
+import ../rules/facts { Thing }
 import ../rules/samples { rolled }
 import ../rules/tale { Tale }
-import ../steps { oddities }
+import ../steps { explain, oddities }
 
 with test_tabs
 
@@ -24,9 +25,79 @@ test "the pins are numbered as the list is" {
   }
 }
 
-test "the accidental duet leaves one piano in the town" {
+fn in_town(tab: BrowserTab, thing: Thing) -> List<Fact> {
+  Fact.all.filter(
+    fact => fact.thing == thing and tab.count(css(".town [data-fact={fact.name}]")) > 0
+  )
+}
+
+// Each frame's pin, and what it draws apart from whatever is in its ordinary place.
+fn frames(tab: BrowserTab) -> List<Text> {
+  var found = List<Text>()
+  for i, label in tab.texts(css(".frame .when")) {
+    frame = ".frame:nth-child({i + 1})"
+    drawn = Fact.all.filter(
+      fact => fact.kind != :ordinary and tab.count(css("{frame} [data-fact={fact.name}]")) > 0
+    )
+    pins = tab.texts(css("{frame} .pin"))
+    found.push(([label] + pins + drawn.map(fact => "{fact.name}")).join(" "))
+  }
+
+  found
+}
+
+test "the accidental duet leaves one piano in the town, and the other in a frame" {
   tab = open_tab("/?tale=duet")
   expect oddities(tab).filter(fact => fact.thing == :piano) == [:piano_in_square]
+  expect tab.texts(css(".town .pin")) == ["1", "3", "4"]
+  expect frames(tab) == ["Later 2 piano_in_palm"]
+  tab.click(css(".frame .pin"))
+  expect tab.texts(css(".panel h2")) == ["A piano is in the palm tree."]
+  tab.click("Undo")
+  expect tab.count(css(".frames")) == 0 and tab.count(css(".town .light-morning")) == 1
+  expect oddities(tab) == [:piano_in_palm, :goat_in_car, :engaged, :car_on_bank]
+}
+
+test "a rolling car and a quarrel send the goat in the car and the engagement to frames" {
+  tab = open_tab("/?tale=rocket_piano-shunt-top_note")
+  tab.resize(each(1280, 390), 800)
+  expect in_town(tab, :rivals) == [:quarrel] and in_town(tab, :car) == [:car_rolling]
+  expect in_town(tab, :goat) == []
+  expect tab.texts(css(".town .pin")) == ["1", "3", "5", "6", "7"]
+  expect frames(tab) == ["Later 2 goat_in_car car_on_bank", "Later 4 engaged"]
+}
+
+test "a goat at three points of her night is in the town at the first, and takes no car there" {
+  tab = open_tab("/?tale=misheard-complaint-bell_rope")
+  expect oddities(tab) == [:piano_in_palm, :goat_loose] and in_town(tab, :car) == []
+  expect tab.texts(css(".town .pin")) == ["1", "2"]
+  expect frames(tab) == ["Later 3 goat_in_belfry", "Later 4 goat_in_car car_on_bank"]
+}
+
+test "a fact returns to the town once the earlier one is explained, though the car was parked" {
+  tab = open_tab("/?tale=rocket_piano-short_cut")
+  expect in_town(tab, :car) == [:car_rolling] and frames(tab) == ["Later 2 goat_in_car car_on_bank"]
+  explain(tab, "The car is rolling downhill", "The parking brick")
+  linked = open_tab("/?tale=rocket_piano-short_cut-brick")
+  for shown in [tab, linked] {
+    expect in_town(shown, :car) == [:car_on_bank] and in_town(shown, :goat) == [:goat_in_car]
+    expect shown.count(css(".frames")) == 0
+  }
+
+  expect oddities(linked) == oddities(tab) and linked.screen() == tab.screen()
+}
+
+test "a tale that has each thing at one point has no frame" {
+  tab = open_tab("/?tale=speech-sting")
+  expect oddities(tab) == [:piano_in_palm, :engaged, :car_on_bank, :swarm]
+  expect in_town(tab, :goat) == [:goat_penned]
+  expect tab.texts(css(".town .pin")) == ["1", "2", "3", "4"] and tab.count(css(".frames")) == 0
+}
+
+test "a screen reader is told which facts are later" {
+  tab = open_tab("/?tale=misheard-complaint-bell_rope")
+  expect tab.name_of(css(".town .picture"))
+    == "A piano is in the palm tree. The goat is loose in the square. Later: The goat is up the bell tower. Later: A goat is in the mayor’s car"
 }
 
 // Unlike `click`, this doesn't look for a part of the target that nothing covers.
