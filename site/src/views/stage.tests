@@ -1,5 +1,5 @@
 import random
-import test_tabs { BrowserTab, css, open_tab, wait }
+import test_tabs { BoundingBox, BrowserTab, css, open_blank_tab, open_tab, role, wait }
 import ../link
 import ../rules/facts { Thing }
 import ../rules/samples { rolled }
@@ -156,4 +156,103 @@ test "nothing lies over the middle of a pin, however crowded the stage or small 
       }
     }
   }
+}
+
+test "a thing that's home again stays in the town while the goat in the car is framed" {
+  tab = open_tab("/?tale=high_water-shunt-reflection-fright")
+  expect in_town(tab, :goat) == [:goat_penned] and in_town(tab, :car) == [:car_rolling]
+  expect frames(tab) == ["Later 1 goat_in_car car_on_bank"]
+  tab.visit("/?tale=high_water-shunt-reflection-brick")
+  expect in_town(tab, :goat) == [:goat_loose] and in_town(tab, :car) == [:car_parked]
+  expect frames(tab) == ["Later 2 goat_in_car car_on_bank"]
+}
+
+// Draws unfinished tales, and keeps each that's the first to have some fact in a frame.
+fn framed_tales() -> List<Tale> {
+  var dice = random.new(1), seen = Set<Fact>(), kept = List<Tale>()
+  for turn in 0..300 {
+    drawn = rolled(List.filled_by(1 + turn % 5, _ => (u8(dice.below(256)), u8(dice.below(256)))))
+    known = seen.size
+    for fact in later_facts(drawn) { seen.add(fact) }
+    if seen.size > known { kept.push(drawn) }
+  }
+
+  kept
+}
+
+test "every unexplained fact is pictured beside exactly one pin, which picks it" {
+  set_time_limit(5m)
+  tab = open_tab("/")
+  for framed in framed_tales() {
+    tab.visit("/?tale={link.write(framed.choices)}")
+    facts = framed.unexplained()
+    expect tab.count(css(".stage .pin")) == facts.size
+    for i, fact in facts {
+      pin = "Pin {i + 1}: {fact.sentence}"
+      picture = ":is(.town, .frame):has([aria-label='{pin}'])"
+      expect tab.count(css("{picture} [data-fact={fact.name}]")) == 1
+      tab.click(pin)
+      expect tab.texts(css(".panel h2")) == ["{fact.sentence}."]
+    }
+  }
+}
+
+fn is_above(upper: BoundingBox, lower: BoundingBox) -> Bool { upper.y + upper.height <= lower.y }
+fn is_left_of(left: BoundingBox, right: BoundingBox) -> Bool { left.x + left.width <= right.x }
+
+test "the frames fit under the town, and hide neither each other nor their own pictures" {
+  set_time_limit(120s)
+  tab = open_tab("/?tale=rocket_piano-shunt-top_note")
+  wait(2s)
+  for (width, height) in [(320, 640), (390, 800), (740, 360), (900, 800), (1280, 800)] {
+    tab.resize(width, height)
+    boxes = tab.bounding_boxes(css(".frame"))
+    pictures = tab.bounding_boxes(css(".frame .picture"))
+    pins = tab.bounding_boxes(css(".frame .pin"))
+    expect boxes.size == 2 and is_left_of(boxes[0], boxes[1])
+    expect not tab.overflows_horizontally(css("html"))
+    for i, box in boxes {
+      expect is_above(tab.bounding_box(css(".town")), box)
+      expect is_left_of(pictures[i], pins[i]) and pictures[i].width >= 90.0
+    }
+  }
+}
+
+test "a preview hides the frames, and nothing shifts" {
+  set_time_limit(120s)
+  tab = open_tab("/?tale=duet")
+  tab.resize(each(1280, 390), 800)
+  tab.click("Pin 2: A piano is in the palm tree")
+  parts = css(".town, .stage, .panel, .cause, .board")
+  before = tab.bounding_boxes(parts)
+  tab.hover("High water")
+  expect not tab.is_visible("Later") and tab.texts(css(".stage .pin")) == []
+  expect tab.bounding_boxes(parts) == before
+  tab.hover(css("h1"))
+  expect tab.is_visible("Later") and tab.texts(css(".stage .pin")) == ["1", "3", "4", "2"]
+  expect tab.bounding_boxes(parts) == before
+}
+
+test "a frame's pin has its tooltip, and is picked by keyboard" {
+  tab = open_tab("/?tale=duet")
+  tab.focus("Pin 4: The enemies are arguing in the square")
+  tab.press("tab")
+  wait(0.5s)
+  expect tab.texts(role(:tooltip)) == ["A piano is in the palm tree"]
+  tab.press("enter")
+  expect tab.texts(css(".panel h2")) == ["A piano is in the palm tree."]
+}
+
+test "on a phone, a touch on a frame picks its fact, and the frames don't cover the causes' heading" {
+  set_time_limit(120s)
+  tab = open_blank_tab()
+  tab.add_touch_screen()
+  tab.resize(390, 700)
+  tab.visit("/?tale=rocket_piano-shunt-top_note")
+  wait(2s)
+  tab.scroll_by(css("html"), 0.0, 600.0)
+  tab.finger_down(css(".frame:nth-child(2)"), 30.0, 30.0)
+  tab.finger_up()
+  expect tab.texts(css(".panel h2")) == ["Two enemies are engaged."]
+  expect is_above(tab.bounding_box(css(".stage")), tab.bounding_box(css(".panel h2")))
 }
