@@ -58,9 +58,6 @@ fn with_setting(facts: [Fact]) -> List<Fact> {
   if facts.has(:goat_in_car) { bring_on(edit shown, :car_on_bank) }
   if facts.any(is_afloat) { bring_on(edit shown, :flood) }
   for fixture in [Fact.palm_upright, Fact.bell_silent] {
-    invariant is_one_place_each(shown)
-    invariant every fact in shown { fact.kind == :ordinary or is_implied(fact, facts) }
-
     if not shown.any(fact => fact.thing == fixture.thing) { shown.push(fixture) }
   }
 

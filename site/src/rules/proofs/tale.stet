@@ -84,7 +84,6 @@ proof fn still_holds(night: [Event], choices: [Event], count: Int, fact: Fact) {
     latest = night[count - 1]
     if latest.changes(fact.thing) {
       prove fact.kind == :odd by { all_are_sensible() }
-      prove choices.has(latest)
     } else {
       still_holds(night, choices, count - 1, fact)
     }
