@@ -37,6 +37,7 @@ pub view Stage() {
           <Pin
             fact={fact}
             number={i + 1}
+            data-tip-side="top"
             style.left="{pose.middle() * 100 / stage_width}%"
             style.top="{pose.top() * 100 / stage_height}%"
           />
@@ -57,7 +58,7 @@ view Frame(fact: Fact, number: Int) {
   <div class="frame">
     <Picture shot={close_up(fact)} aria-hidden="true"/>
     <span class="when">"Later"</span>
-    <Pin fact={fact} number={number}/>
+    <Pin fact={fact} number={number} data-tip-side="bottom"/>
   </div>
 }
 
@@ -67,7 +68,6 @@ view Pin(fact: Fact, number: Int, ...button) {
     aria-label="Pin {number}: {fact.sentence}"
     aria-pressed={game.picked == fact}
     data-tip={fact.sentence}
-    data-tip-side="top"
     on.click={game.pick(fact)}
     ...
   >

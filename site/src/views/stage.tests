@@ -243,6 +243,14 @@ test "a frame's pin has its tooltip, and is picked by keyboard" {
   expect tab.texts(css(".panel h2")) == ["A piano is in the palm tree."]
 }
 
+test "a frame's tooltip leaves its label and its pin in view" {
+  tab = open_tab("/?tale=duet")
+  wait(2s)
+  tab.hover(css(".frame"))
+  wait(0.5s)
+  expect is_above(tab.bounding_box(css(".frame button")), tab.bounding_box(role(:tooltip)))
+}
+
 test "on a phone, a touch on a frame picks its fact, and the frames don't cover the causes' heading" {
   set_time_limit(120s)
   tab = open_blank_tab()
