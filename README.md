@@ -100,6 +100,8 @@ such a night has passed a check. It's proved that no tale can exist without one,
   is the very picture that the page opens on.
 - The reasons for ruling a cause out, the links, that the page enters each tale that you finish in
   the saved album, and what the page shows.
+- The frames: that they hold just the later facts, going by the tale played forward, that each
+  unexplained fact has one pin which picks it, that they hide nothing, and that a preview shifts nothing.
 - No pin hides the middle of another, Tab reaches every tooltip, and the film comes into view when
   it starts or you pick a scene.
 

@@ -13,6 +13,7 @@ pub fn cast(event: Event) -> List<Pose> {
   cue(event).1
 }
 
+// The build works this out, so that the prover needn't go through the table.
 const is_each_cast_once = Event.all.all(event => is_one_pose_each(cue(event).1))
 
 fn at(fact: Fact, x: Int, y: Int, percent: Int, tilt: Int = 0) -> Pose {

@@ -41,6 +41,7 @@ fn fit_one_picture(facts: [Fact]) -> Bool {
   is_one_place_each(facts) and not (facts.has(:goat_in_car) and is_car_away)
 }
 
+// The fact is one of these, or one of them can't be drawn without it.
 spec fn is_implied(fact: Fact, facts: [Fact]) -> Bool {
   facts.has(fact)
     or (fact == :car_on_bank and facts.has(:goat_in_car))
@@ -132,6 +133,7 @@ pub fn wound_back(tale: Tale) -> Shot {
   tableau(with_those_at_home(earliest, at_home))
 }
 
+// Adds each thing that's at home, unless the town has it somewhere else.
 fn with_those_at_home(away: [Fact], at_home: [Fact]) -> List<Fact> {
   proved require fit_one_picture(away) and is_one_place_each(at_home)
   proved require every fact in at_home { fact.kind == :ordinary }
@@ -172,6 +174,7 @@ pub fn illustration(event: Event) -> Shot {
   climax(event, with_setting(event.needs))
 }
 
+// The build works this out, so that the prover needn't go through the table.
 const do_all_needs_fit = Event.all.all(event => fit_one_picture(event.needs))
 
 // A mishap is framed with the dry riverbed in view.

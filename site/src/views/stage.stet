@@ -22,9 +22,8 @@ pub view Stage() {
     "{story(cause)}"
   } else {
     in_town = game.current.loose_ends().filter(fact => not @later.has(fact))
-    (in_town.map(fact => "{fact.sentence}") + @later.map(fact => "Later: {fact.sentence}")).join(
-      ". "
-    )
+    framed = @later.map(fact => "Later: {fact.sentence}")
+    (in_town.map(fact => "{fact.sentence}") + framed).join(". ")
   }
 
   <div class="stage">
