@@ -29,6 +29,25 @@ It's written in Stet, whose pages are experimental. It has been tried only in Ch
   in a frame picks its fact. A preview hides the pins and the frames, and nothing shifts.
 - The picture's description for a screen reader says which facts are later.
 
+## Working a tale down to eight
+
+- **Best still possible.** While you choose, each mishap shows the fewest causes of any finished tale
+  that has all your choices and begins with it, or "Out of reach" if there's none. An 8 has a star.
+  The offers show no numbers.
+- **A hint** opens the picked fact, or else loose end 1, and marks the first offer that keeps its
+  mishap's number. It chooses nothing. The mark goes when the tale or the picked fact changes, or
+  another hint replaces it. A hinted tale counts in the album like any other.
+- **Any cause on the board can be taken out,** even from a finished tale, once you've seen what else
+  would go and what the numbers would become. A cause stays exactly when the morning, or another that
+  stays, needs something that it brings about. The address lists those as if chosen afresh: each
+  time, the earliest in the old address that explains a loose end. The album doesn't change.
+- **Undo** takes back choices and take-outs alike, latest first, and never adds to the album. Once
+  none is left since the tale was opened (by link, reload, Back, Forward, Watch or starting over), it
+  removes the address's last cause.
+- **A cause that would leave the night unexplained** is ruled out in the name of the first choice in
+  the address after which no finished tale could have it.
+- **A board that's wider than its box** has an arrow at each side that has more.
+
 ## The album
 
 - **A tale is yours once you choose its last cause,** however you came by the rest, and the newer
