@@ -36,7 +36,32 @@ fn closes_loop(events: [Event], start: Event, is_linked: fn(Event, Event) -> Boo
 
 fn mishap_of(event: Event) -> Fact? { event.needs.first_where(fact => fact.kind == :mishap) }
 
-// Returns how the cause contradicts the chosen events, without looking any further back.
+pub fn needs_another_mishap(event: Event, mishap: Fact) -> Bool {
+  event.needs.any(fact => fact.kind == :mishap and fact != mishap)
+}
+
+// Whether the two bring about the same fact, use up the same one, or need different mishaps.
+fn are_at_odds(first: Event, second: Event) -> Bool {
+  first.makes.any(fact => second.makes.has(fact))
+    or first.needs.any(fact => uses_up(first, fact) and uses_up(second, fact))
+    or first.needs.any(fact => fact.kind == :mishap and needs_another_mishap(second, fact))
+}
+
+// A search asks about the same pairs many thousands of times, so the build works out the answers.
+const at_odds = Event.all.map(first => Event.all.map(second => are_at_odds(first, second)))
+const precedes = Event.all.map(first => Event.all.map(second => must_precede(first, second)))
+
+pub fn is_at_odds(chosen: [Event], cause: Event) -> Bool {
+  chosen.any(other => at_odds[Int(cause)][Int(other)])
+}
+
+// Whether the cause agrees with the chosen events, without looking any further back.
+pub fn fits(chosen: [Event], cause: Event) -> Bool {
+  not is_at_odds(chosen, cause)
+    and not closes_loop(chosen, cause, (a, b) => precedes[Int(a)][Int(b)])
+}
+
+// Returns how the cause contradicts the chosen events, if it doesn't fit.
 pub fn clash(chosen: [Event], cause: Event) -> Misfit? {
   if closes_loop(chosen, cause, (a, b) => a.causes(b)) { return :own_cause }
   for fact in cause.needs.filter(need => cause.changes(need.thing)) {
@@ -59,7 +84,7 @@ pub fn clash(chosen: [Event], cause: Event) -> Misfit? {
 pub fn find_whole_night(chosen: [Event]) -> List<Event>? {
   choices = loose_ends(chosen)
     .filter(fact => fact.kind == :odd)
-    .map(fact => causes_of(fact).filter(cause => clash(chosen, cause) is none))
+    .map(fact => causes_of(fact).filter(cause => fits(chosen, cause)))
 
   // Starting with the loose end that has the fewest causes finds a dead end soonest.
   fewest = choices.min_by(causes => causes.size) else return in_time_order(chosen)

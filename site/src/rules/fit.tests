@@ -1,4 +1,4 @@
-import ./samples { kite_night }
+import ./samples { kite_night, rolled }
 import ./timeline { makes_sense, sole_mishap }
 
 test "a cause can't be brought about by its own effect, directly or at a distance" {
@@ -30,6 +30,12 @@ test "nobody can dodge the car once it has stopped" {
 test "there's only one mishap, though it may set off several things" {
   expect clash([:picnic], :own_goal) == :second_mishap
   expect clash([:picnic], :jam) is none
+}
+
+test "a cause fits exactly when there's no clash to name" (dice: List<(u8, u8)>) {
+  set_time_limit(120s)
+  chosen = rolled(dice).choices
+  for cause in Event.all { expect fits(chosen, cause) == (clash(chosen, cause) is none) }
 }
 
 test "the events of a whole night are put back in order, with the piano last" {

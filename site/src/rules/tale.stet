@@ -1,7 +1,7 @@
 // The player's account of the night, which grows backward from the morning one cause at a time.
 import ./events { Event, all_are_sensible, causes_of }
 import ./facts { Fact, morning }
-import ./fit { Misfit, clash, find_whole_night }
+import ./fit { Misfit, clash, find_whole_night, fits }
 import ./timeline {
   are_ready, holds_after, is_each_made_once, is_explained, is_loose, is_on_trust, makes_sense,
   sole_mishap,
@@ -116,7 +116,7 @@ fn Tale.night_with(self, cause: Event) -> List<Event>? {
 
   claim if @way_out.has(cause) { result is not none }
 
-  if clash(@choices, cause) is none and checked_night(copy @choices + [cause]) is some(night) {
+  if fits(@choices, cause) and checked_night(copy @choices + [cause]) is some(night) {
     return night
   }
 
