@@ -1,7 +1,8 @@
 // The player's account of the night, which grows backward from the morning one cause at a time.
 import ./events { Event, all_are_sensible, causes_of }
 import ./facts { Fact, morning }
-import ./fit { Misfit, clash, find_whole_night, fits }
+import ./fit { Misfit, clash, find_whole_night, fits, needs_another_mishap }
+import ./shortest { find_shortest }
 import ./timeline {
   are_ready, holds_after, is_each_made_once, is_explained, is_loose, is_on_trust, makes_sense,
   sole_mishap,
@@ -155,6 +156,20 @@ pub fn Tale.mishap(self) -> Fact? {
 
   proof ends_in_one_mishap(@events, @way_out)
   sole_mishap(@events)
+}
+
+// The fewest causes of any finished tale that has all these choices, and begins with the mishap.
+pub fn Tale.best_possible(self, mishap: Fact) -> Int? {
+  if @choices.any(event => needs_another_mishap(event, mishap)) { return none }
+  find_shortest(@choices, mishap, Event.all.size + 1)?.size
+}
+
+// The first offer for a loose end that keeps the mishap's best possible as it is.
+pub fn Tale.hint(self, mishap: Fact, fact: Fact) -> Event? {
+  best = try @best_possible(mishap)
+  @offers(fact).first_where(
+    cause => @with_cause(cause) is some(longer) and longer.best_possible(mishap) == best
+  )
 }
 
 // The world before each event of a finished tale, and then in the morning.

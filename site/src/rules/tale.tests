@@ -1,3 +1,4 @@
+import ./records { mishaps }
 import ./samples { kite_night, rolled, told }
 
 test "every cause of the morning's facts is on offer at first" {
@@ -90,5 +91,26 @@ test "the search needs neither overruling nor rescuing" (dice: [(u8, u8); 8], le
     is_found =
       clash(tale.choices, cause) is none and find_whole_night(tale.choices + [cause]) is not none
     expect is_found == (tale.with_cause(cause) is not none)
+  }
+}
+
+test "following a mishap's hints finishes in its number, whichever loose ends are picked" (
+  dice: [(u8, u8); 6],
+  length: u8,
+  order: [u8; 20],
+) {
+  set_time_limit(120s)
+  start = rolled(dice[..Int(length) % 7])
+  for mishap in mishaps {
+    best = start.best_possible(mishap) else continue
+    var tale = copy start
+    while tale.mishap() is none {
+      facts = tale.unexplained()
+      fact = facts[Int(order[tale.choices.size]) % facts.size]
+      cause = tale.hint(mishap, fact) else panic("there's no hint")
+      tale = tale.with_cause(cause) else panic("it wasn't offered")
+    }
+
+    expect tale.mishap() == mishap and tale.choices.size == best
   }
 }
