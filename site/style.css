@@ -2,6 +2,7 @@
 @import "./styles/picture.css";
 @import "./styles/stage.css";
 @import "./styles/panel.css";
+@import "./styles/prospects.css";
 @import "./styles/cinema.css";
 @import "./styles/board.css";
 @import "./styles/album.css";

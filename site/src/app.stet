@@ -8,6 +8,7 @@ import ./views/album { Album, Verdict }
 import ./views/board { Board }
 import ./views/choices { Causes, LooseEnds }
 import ./views/cinema { Cinema }
+import ./views/prospects { BestStillPossible }
 import ./views/stage { Stage }
 
 // Only choosing a cause saves anything, so watching a tale from a link can't change the album.
@@ -40,6 +41,7 @@ view Inquiry() {
         "The tale in that link doesn’t hold together, so here’s a fresh morning."
       </p>
     }
+    <BestStillPossible/>
     if game.picked is some(fact) { <Causes fact={fact}/> } else { <LooseEnds/> }
   </section>
 }

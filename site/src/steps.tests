@@ -19,3 +19,6 @@ pub fn oddities(tab: BrowserTab) -> List<Fact> {
 }
 
 pub fn listed(tab: BrowserTab) -> List<Text> { tab.texts(css(".loose-ends .sentence")) }
+
+// The best still possible from the sandwich, the kite, the ball and the sneeze.
+pub fn standing(tab: BrowserTab) -> List<Text> { tab.texts(css(".standing .best")) }
