@@ -22,6 +22,9 @@ var openings = 0
 var last_picked: Fact? = none
 var last_previewed: Event? = none
 
+pub data Hint { mishap: Fact, cause: Event }
+pub var hint: Hint? = none
+
 // The address can change at any time, so these count only while they still make sense.
 pub live picked = @current.loose_ends().first_where(fact => fact == @last_picked)
 pub live offers = if @picked is some(fact) { @current.offers(fact) } else { List<Event>() }
@@ -34,12 +37,28 @@ task forget_preview {
   @last_previewed = none
 }
 
+task forget_hint {
+  restart on @current.choices
+
+  @hint = none
+}
+
 fn tale_in(text: Str) -> Tale? { retell(try link.read(text)) }
 
 pub fn pick(fact: Fact?) {
+  if fact != @picked { @hint = none }
   @last_picked = fact
   @last_previewed = none
   Window.focus("panel-heading")
+  Window.scroll_into_view("standing")
+}
+
+pub fn ask_hint(mishap: Fact) {
+  fact = @picked else @current.unexplained()[0]
+  cause = @current.hint(mishap, fact) else panic("a mishap within reach has a hint")
+  pick(fact)
+  @hint = Hint { mishap, cause }
+  Window.scroll_into_view("offer-{cause.name}")
 }
 
 pub fn preview(cause: Event?) { @last_previewed = cause }

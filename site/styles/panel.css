@@ -41,6 +41,8 @@ button:is(.loose-end, .cause):hover { border-color: var(--red); box-shadow: 0 2p
 .effect.raised { background: #f9e2d8; color: #8f2c1c }
 .effect.clever { background: var(--green); color: white }
 .effect.mishap { background: var(--gold) }
+.effect.hint { background: var(--ink); color: var(--gold); font-weight: 700 }
+.cause.hinted { border-color: var(--ink); background: #fdf0c8; box-shadow: 0 0 0 2px var(--ink); scroll-margin-bottom: 0.6rem }
 
 .ruled-out { color: var(--faded-ink); font-size: 0.85rem }
 .ruled-out s { display: block; font: 700 1rem var(--font-heading) }

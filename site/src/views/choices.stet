@@ -6,7 +6,7 @@ import ../game
 import ../rules/events { Event }
 import ../rules/facts { Fact }
 import ../words/passages { story, title }
-import ../words/remarks { objection }
+import ../words/remarks { hint_label, objection }
 
 pub view LooseEnds() {
   live unexplained = game.current.unexplained()
@@ -61,9 +61,12 @@ pub view Causes(fact: Fact) {
 view Cause(cause: Event) {
   live also_explained = game.current.explained_by(cause).filter(fact => fact != game.picked)
   live raised = game.current.raised_by(cause)
+  live hinted = if game.hint?.cause == cause { game.hint?.mishap } else { none }
 
   <button
     class="plain cause"
+    class.hinted={@hinted is not none}
+    id="offer-{cause.name}"
     aria-label={title(cause)}
     aria-describedby="story-{cause.name} effects-{cause.name}"
     on.click={game.choose(cause)}
@@ -76,6 +79,7 @@ view Cause(cause: Event) {
     <strong>{title(cause)}</strong>
     <span class="story" id="story-{cause.name}">{story(cause)}</span>
     <span class="effects" id="effects-{cause.name}">
+      if @hinted is some(mishap) { <span class="effect hint">{hint_label(mishap)}</span> }
       for fact in @also_explained {
         <span class="effect clever">"Also explains: {fact.sentence}"</span>
       }

@@ -1,4 +1,5 @@
 // What the page says about the state of a tale.
+import ../rules/facts { Fact }
 import ../rules/fit { Misfit }
 import ../rules/records { fewest_causes }
 import ./passages { title }
@@ -16,6 +17,8 @@ pub fn verdict(causes: Int) -> Text {
 }
 
 expect verdict(11).contains("insurers") and verdict(12).contains("tall tale")
+
+pub fn hint_label(mishap: Fact) -> Text { "Hint for the {mishap.name}" }
 
 pub fn objection(misfit: Misfit) -> Text {
   match misfit {
