@@ -125,6 +125,21 @@ fn Tale.night_with(self, cause: Event) -> List<Event>? {
   if @way_out.has(cause) { @way_out } else { none }
 }
 
+// Returns the tale without one of its causes, or any others that are then no longer needed. Those
+// that stay are chosen afresh, in their old order as far as that allows.
+pub fn Tale.without(self, cause: Event) -> Tale {
+  var kept = List<Event>()
+  while @choices.first_where(event => event != cause and ties_up(kept, event)) is some(next) {
+    kept.push(next)
+  }
+
+  tale_of(kept, @way_out)
+}
+
+fn ties_up(chosen: [Event], cause: Event) -> Bool {
+  cause.makes.any(fact => is_loose(chosen, fact))
+}
+
 // The causes to offer for a loose end.
 pub fn Tale.offers(self, fact: Fact) -> List<Event> {
   claim every cause: Event {

@@ -114,3 +114,38 @@ test "following a mishap's hints finishes in its number, whichever loose ends ar
     expect tale.mishap() == mishap and tale.choices.size == best
   }
 }
+
+// Drops whatever nothing needs, until all that's left is needed. The page builds up instead.
+fn still_needed(events: [Event]) -> List<Event> {
+  wanted = morning + events.flat_map(event => event.needs)
+  needed = events.filter(event => event.makes.any(fact => wanted.has(fact)))
+  if needed.size == events.size { needed } else { still_needed(needed) }
+}
+
+test "taking a cause out keeps just what's needed, as a player would choose it afresh" (
+  dice: [(u8, u8); 16],
+  length: u8,
+) {
+  set_time_limit(120s)
+  before = rolled(dice[..Int(length) % 17])
+  for cause in before.choices {
+    staying = still_needed(before.choices.filter(event => event != cause))
+    var afresh = Tale()
+    for _ in staying {
+      next = staying.first_where(event => not afresh.explained_by(event).is_empty())
+        else panic("what stays explains nothing")
+      afresh = afresh.with_cause(next) else panic("it wasn't offered")
+    }
+
+    after = before.without(cause)
+    expect after.choices == afresh.choices and after.loose_ends() == afresh.loose_ends()
+    expect after.mishap() is none
+  }
+}
+
+test "a cause stays if another still needs it, and then follows that one" {
+  before = told([:life_raft, :clean_sweep, :reflection, :floating_gate, :mother])
+  expect before.without(:life_raft).choices == [:mother, :floating_gate]
+  expect before.without(:mother).choices == before.choices[..4]
+  expect before.without(:floating_gate).unexplained().has(:goat_loose)
+}
