@@ -5,6 +5,7 @@
 @import "./styles/prospects.css";
 @import "./styles/cinema.css";
 @import "./styles/board.css";
+@import "./styles/take_out.css";
 @import "./styles/album.css";
 
 @palette { color: #c2412d; gray: warm }

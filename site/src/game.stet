@@ -75,6 +75,8 @@ pub fn choose(cause: Event) {
   open(longer.choices)
 }
 
+pub fn take_out(cause: Event) { open(@current.without(cause).choices) }
+
 pub fn undo() {
   var choices = copy @current.choices
   if choices.pop() is not none { open(choices) }

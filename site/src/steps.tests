@@ -5,6 +5,14 @@ import ./rules/facts { Fact }
 pub const kite_tale =
   "/?tale=life_raft-mother-cloudburst-lantern-clean_sweep-floating_gate-reflection-salute"
 
+pub const nine =
+  "/?tale=life_raft-clean_sweep-reflection-floating_gate-mother-alarm_clock-cloudburst-lantern-tangle"
+
+pub fn take_out(tab: BrowserTab, cause: Str) {
+  tab.click("Take out: {cause}")
+  tab.click("Take it out")
+}
+
 pub fn explain(tab: BrowserTab, fact: Str, cause: Str) {
   tab.click(fact)
   tab.click(cause)

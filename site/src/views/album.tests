@@ -27,8 +27,9 @@ test "the album keeps the shortest tale for a mishap, and plays it again" {
   set_time_limit(120s)
   tab = open_tab("/")
   finish_in_nine(tab)
-  expect tab.texts(css(".verdict"))
-    == ["One mishap and 9 causes. The insurers may believe it, though it can be done in 8."]
+  expect tab.texts(css(".verdict")) == [
+    "One mishap and 9 causes. The insurers may believe it, though it can be done in 8. You can take a cause out on the board.",
+  ]
   expect scores(tab, 1) == ["Not yet told", "9 causes", "Not yet told", "Not yet told"]
   finish_in_eight(tab)
   expect tab.texts(css(".verdict")) == ["One mishap and 8 causes. It can’t be done in fewer!"]

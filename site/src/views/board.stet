@@ -3,16 +3,26 @@ import ../art/picture { Picture }
 import ../art/shot { Shot, close_up, illustration, tableau }
 import ../chain { Chain, Knot, Slot, lay_out }
 import ../game
+import ../rules/events { Event }
 import ../rules/facts { morning }
 import ../words/passages { story, title }
+import ./take_out { TakeOut }
 
 // The strings are drawn in these units, and stretched to however wide the columns are.
 const column_width = 100
 const label_height = 40
 
 pub view Board() {
+  var selected: Event? = none
   live layout = lay_out(game.current)
   live width = @layout.columns * column_width
+
+  // Back and Forward work even while the question is open.
+  task forget_selection {
+    restart on game.current.choices
+
+    @selected = none
+  }
 
   <section class="board" aria-labelledby="board-heading">
     <h2 id="board-heading">
@@ -22,6 +32,7 @@ pub view Board() {
     if game.current.events.is_empty() {
       <p>"The causes that you choose will be strung together here, from the morning backward."</p>
     } else {
+      <p>"Select a cause to take it out."</p>
       <div class="cork" tabindex="0" role="group" aria-label="The chain of causes">
         <div class="chain" style.--columns={@layout.columns} style.height="{@layout.height}px">
           <svg
@@ -35,13 +46,14 @@ pub view Board() {
           for card in @layout.cards key card.knot {
             (x, y) = position(@layout, card)
             <div class="knot" style.left="{F64(x) * 100.0 / F64(@width)}%" style.top="{y}px">
-              <Card knot={card.knot}/>
+              <Card knot={card.knot} on.select={@selected = value}/>
             </div>
           }
         </div>
       </div>
     }
   </section>
+  if @selected is some(cause) { <TakeOut cause={cause} on.close={@selected = none}/> }
 }
 
 // A card is tied at the middle of its picture, above its label.
@@ -58,22 +70,23 @@ fn string(layout: Chain, from: Slot, to: Slot) -> Text {
   "M{x} {y}h38c18 0 6 {drop} 24 {drop}h38"
 }
 
-view Card(knot: Knot) {
+view Card(knot: Knot, on.select: Event) {
   match knot {
     :daybreak => <Snapshot shot={tableau(morning)} label="Morning"/>
-    :event(event) => <div
-      tabindex="0"
-      role="group"
-      aria-label={title(event)}
-      data-tip={story(event)}
+    :event(cause) => <button
+      class="plain"
+      aria-label="Take out: {title(cause)}"
+      aria-haspopup="dialog"
+      data-tip={story(cause)}
+      on.click={on.select(cause)}
     >
-      <Snapshot shot={illustration(event)} label={title(event)}/>
-    </div>
+      <Snapshot shot={illustration(cause)} label={title(cause)}/>
+    </button>
     :loose_end(fact) if fact.kind == :mishap => <div class="origin">
       <Snapshot shot={close_up(fact)} label={fact.sentence}/>
     </div>
     :loose_end(fact) => <button
-      class="plain"
+      class="plain unexplained"
       aria-label="Explain: {fact.sentence}"
       on.click={game.pick(fact)}
     >

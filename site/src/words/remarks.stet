@@ -13,7 +13,8 @@ pub fn verdict(causes: Int) -> Text {
     "A magnificently tall tale. With cleverer causes, it can be done in {fewest_causes}."
   }
 
-  "One mishap and {causes} causes. {opinion}"
+  advice = if causes > fewest_causes { " You can take a cause out on the board." } else { "" }
+  "One mishap and {causes} causes. {opinion}{advice}"
 }
 
 expect verdict(11).contains("insurers") and verdict(12).contains("tall tale")
