@@ -139,6 +139,6 @@ Whether each passage and drawing suits its event was checked only by eye.
 To add a cause, give it a row in rules/events, words/passages and art/cues. Removing a cause, or
 changing what one needs or makes, can spoil people's links and drop tales from their albums.
 
-The page uses Stet's look, icons, dialog, toasts and tooltips. It leaves out extra/undo, since the
-address holds the history, and extra/zoomable, since the story moves the camera and the diagram
-needs only to scroll. Loose ends aren't widgets/tabs, since most of the time none is selected.
+The page uses Stet's look, icons, dialog, toasts, tooltips and extra/undo. It leaves out
+extra/zoomable, since the story moves the camera and the diagram needs only to scroll. Loose ends
+aren't widgets/tabs, since most of the time none is selected.

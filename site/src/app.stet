@@ -47,14 +47,12 @@ view Inquiry() {
 }
 
 view Masthead() {
-  live is_fresh = game.current.choices.is_empty()
-
   <header class="masthead">
     <h1>"How the Piano " <em>"Got There"</em></h1>
-    <button class="ghost" disabled={@is_fresh} on.click={game.undo()}>
+    <button class="ghost" disabled={not game.can_undo} on.click={game.undo()}>
       <Icon name={icons.undo_2}/>"Undo"
     </button>
-    <button class="ghost" disabled={@is_fresh} on.click={game.open([])}>
+    <button class="ghost" disabled={game.current.choices.is_empty()} on.click={game.open([])}>
       <Icon name={icons.sunrise}/>"Start over"
     </button>
     <Album/>

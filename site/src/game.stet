@@ -1,4 +1,5 @@
 // The tale that's being built, and what the player is looking at.
+import extra/undo { History }
 import router
 import storage
 import ./link
@@ -17,6 +18,10 @@ pub live best = @album.value
 
 // This changes whenever a tale is opened, even the same one, so that its film starts afresh.
 pub live showing = "{@openings} {link.write(@current.choices)}"
+
+// What the address listed before each choice or take-out since the tale was opened.
+var history = History<List<Event>>.new(max_steps: Size.max_items())
+pub live can_undo = @history.can_undo() or not @current.choices.is_empty()
 
 var openings = 0
 var last_picked: Fact? = none
@@ -43,6 +48,14 @@ task forget_hint {
   @hint = none
 }
 
+// Back and Forward open a tale afresh, even if they come from another site to a page that was kept.
+task forget_history {
+  loop {
+    await Window.wait_for(["popstate", "pageshow"])
+    @history.clear()
+  }
+}
+
 fn tale_in(text: Str) -> Tale? { retell(try link.read(text)) }
 
 pub fn pick(fact: Fact?) {
@@ -64,6 +77,16 @@ pub fn ask_hint(mishap: Fact) {
 pub fn preview(cause: Event?) { @last_previewed = cause }
 
 pub fn open(choices: [Event]) {
+  @history.clear()
+  show(choices)
+}
+
+fn change_to(changed: Tale) {
+  @history.record(copy @current.choices)
+  show(changed.choices)
+}
+
+fn show(choices: [Event]) {
   @openings += 1
   pick(none)
   router.step("?tale={link.write(choices)}")
@@ -72,12 +95,12 @@ pub fn open(choices: [Event]) {
 pub fn choose(cause: Event) {
   longer = @current.with_cause(cause) else return
   if longer.mishap() is not none { @album.change(it => it.enter(longer)) }
-  open(longer.choices)
+  change_to(longer)
 }
 
-pub fn take_out(cause: Event) { open(@current.without(cause).choices) }
+pub fn take_out(cause: Event) { change_to(@current.without(cause)) }
 
 pub fn undo() {
   var choices = copy @current.choices
-  if choices.pop() is not none { open(choices) }
+  if @history.undo(edit choices) or choices.pop() is not none { show(choices) }
 }
