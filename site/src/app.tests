@@ -196,5 +196,17 @@ test "a cause is ruled out if it would leave the rest of the night unexplainable
   tab = open_tab("/?tale=rocket_piano-shunt-top_note")
   tab.click("The bell is ringing")
   expect tab.texts(css(".ruled-out s")) == ["Ninety-nine steps", "A long noodle"]
-  expect tab.has_text(css(".ruled-out"), "could no longer be explained")
+  expect tab.has_text(css(".ruled-out"), "leave the rest of the night with no explanation")
+}
+
+test "a dead end names the first choice that's in its way" {
+  tab = open_tab("/?tale=life_raft-mother-sting")
+  (fact, cause, choice) = each(
+    ("The piano is afloat", "The shunt", "Women and children first"),
+    ("The mayor is actually awake", "Good manners", "A personal best"),
+  )
+  tab.click(fact)
+  expect tab.texts(css(".ruled-out li")).has(
+    "{cause} Since you chose “{choice}”, this would leave the rest of the night with no explanation."
+  )
 }

@@ -51,3 +51,25 @@ test "each number and hint is what the list of all finished tales gives" {
     }
   }
 }
+
+test "a dead end blames the first choice that no finished tale has along with the cause" {
+  set_time_limit(5m)
+  census = finishes([])
+  var blamed_early = 0
+  for so_far in tales_to_try() {
+    for (cause, misfit) in so_far.unexplained().flat_map(fact => so_far.ruled_out(fact)) {
+      :dead_end(blamed) = misfit else continue
+      var left = census.filter(finished => finished.causes.has(cause))
+      for choice in so_far.choices {
+        expect not left.is_empty()
+        left.retain(finished => finished.causes.has(choice))
+        if choice == blamed { break }
+      }
+
+      expect left.is_empty()
+      if blamed != so_far.choices.last() { blamed_early += 1 }
+    }
+  }
+
+  expect blamed_early > 20
+}

@@ -2,7 +2,7 @@
 // night. This only proposes timelines, and tale.stet checks each one before it's used.
 import ./events { Event, causes_of }
 import ./facts { Fact, Thing }
-import ./timeline { is_explained, loose_ends }
+import ./timeline { is_explained, is_needed, loose_ends }
 
 // Why a cause isn't offered.
 pub type Misfit =
@@ -11,7 +11,7 @@ pub type Misfit =
   | already_explained(Fact)
   | out_of_order
   | second_mishap
-  | dead_end
+  | dead_end(Event)  // The first choice after which no finished tale could have it.
 
 // Whether the event starts from the fact and leaves it untrue.
 fn uses_up(event: Event, fact: Fact) -> Bool { event.needs.has(fact) and event.changes(fact.thing) }
@@ -93,6 +93,17 @@ pub fn find_whole_night(chosen: [Event]) -> List<Event>? {
   }
 
   none
+}
+
+// Whether any finished tale has the chosen events and the cause. A tale has only what it needs, so
+// a cause that nothing needs yet has to come with one of its effects.
+pub fn can_have(chosen: [Event], cause: Event) -> Bool {
+  if not fits(chosen, cause) { return false }
+  if cause.makes.any(fact => is_needed(chosen, fact)) {
+    return find_whole_night(chosen + [cause]) is not none
+  }
+
+  Event.all.any(effect => cause.causes(effect) and can_have(chosen + [cause], effect))
 }
 
 // The order is built from the morning backward. Where it's free, what the mishap sets off comes

@@ -1,7 +1,7 @@
 // The player's account of the night, which grows backward from the morning one cause at a time.
 import ./events { Event, all_are_sensible, causes_of }
 import ./facts { Fact, morning }
-import ./fit { Misfit, clash, find_whole_night, fits, needs_another_mishap }
+import ./fit { Misfit, can_have, clash, find_whole_night, fits, needs_another_mishap }
 import ./shortest { find_shortest }
 import ./timeline {
   are_ready, holds_after, is_each_made_once, is_explained, is_loose, is_on_trust, makes_sense,
@@ -159,9 +159,16 @@ pub fn Tale.ruled_out(self, fact: Fact) -> List<(Event, Misfit)> {
     result.any(row => row.0 == cause) == (cause.makes.has(fact) and @with_cause(cause) is none)
   }
 
-  causes_of(fact)
-    .filter(cause => @with_cause(cause) is none)
-    .map(cause => (cause, clash(@choices, cause) else :dead_end))
+  causes_of(fact).filter(cause => @with_cause(cause) is none).map(cause => (cause, @misfit(cause)))
+}
+
+fn Tale.misfit(self, cause: Event) -> Misfit {
+  if clash(@choices, cause) is some(misfit) { return misfit }
+  for i, choice in @choices {
+    if not can_have(@choices[..=i], cause) { return :dead_end(choice) }
+  }
+
+  panic("a cause of a loose end is offered if a finished tale can have it")
 }
 
 // The mishap that explains everything, once the tale is finished.

@@ -25,7 +25,7 @@ test "what isn't offered is given a reason" {
   tale = told([:speech, :floating_gate])
   expect tale.offers(:flood) == [:cloudburst, :fire_drill, :top_note]
   expect tale.ruled_out(:flood) == [(:sluice_rope, :own_cause)]
-  expect told([:duet]).ruled_out(:goat_in_car).has((:eviction, :dead_end))
+  expect told([:duet]).ruled_out(:goat_in_car).has((:eviction, :dead_end(:duet)))
 }
 
 test "a tale plays forward only when its last odd fact is explained" {

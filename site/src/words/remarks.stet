@@ -28,7 +28,7 @@ pub fn objection(misfit: Misfit) -> Text {
     :already_explained(fact) => "“{fact.sentence}” already has another cause."
     :out_of_order => "It would have to come both before and after something that you’ve chosen."
     :second_mishap => "It would take a second mishap."
-    :dead_end => "With what you’ve chosen, the rest of the night could no longer be explained."
+    :dead_end(choice) => "Since you chose “{title(choice)}”, this would leave the rest of the night with no explanation."
   }
 }
 
