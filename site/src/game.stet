@@ -1,7 +1,7 @@
 // The tale that's being built, and what the player is looking at.
-import extra/undo { History }
 import router
 import storage
+import extra/undo { History }
 import ./link
 import ./rules/events { Event }
 import ./rules/facts { Fact }

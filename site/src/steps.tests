@@ -5,8 +5,7 @@ import ./rules/facts { Fact }
 pub const kite_tale =
   "/?tale=life_raft-mother-cloudburst-lantern-clean_sweep-floating_gate-reflection-salute"
 
-pub const nine =
-  "/?tale=life_raft-clean_sweep-reflection-floating_gate-mother-alarm_clock-cloudburst-lantern-tangle"
+pub const nine = "/?tale=life_raft-clean_sweep-reflection-floating_gate-mother-alarm_clock-cloudburst-lantern-tangle"
 
 pub fn take_out(tab: BrowserTab, cause: Str) {
   tab.click("Take out: {cause}")

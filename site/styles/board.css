@@ -5,7 +5,14 @@
 .board > p { margin: 0.2rem 0.9rem 0; color: var(--faded-ink); font: italic 1rem var(--font-heading) }
 .board > p:last-child { margin-bottom: 0.8rem }
 
-.cork { padding: 0.5rem 0.3rem; overflow: auto hidden }
+.cork-frame { position: relative; isolation: isolate }
+.cork-frame .more, .cork-frame .more:hover { position: absolute; top: calc(50% - 1.25rem); z-index: 1; width: 2.5rem; height: 2.5rem; border: 2px solid var(--slip); border-radius: 50%; background: var(--ink); color: var(--slip); box-shadow: 0 1px 5px #0007 }
+.cork-frame .more:hover { background: var(--red) }
+.cork-frame .left { left: -0.4rem }
+.cork-frame .right { right: -0.4rem }
+
+/* A card that gets the focus is scrolled clear of the arrows. */
+.cork { padding: 0.5rem 0.3rem; overflow: auto hidden; scroll-padding-inline: 2.5rem }
 .chain { position: relative; min-width: calc(var(--columns) * 5.8rem); max-width: calc(var(--columns) * 9rem); margin: 0 auto }
 .strings { position: absolute; width: 100%; height: 100%; fill: none; stroke: var(--red); stroke-width: 2 }
 .strings path { vector-effect: non-scaling-stroke }

@@ -6,6 +6,7 @@ import ../game
 import ../rules/events { Event }
 import ../rules/facts { morning }
 import ../words/passages { story, title }
+import ./cork { Cork }
 import ./take_out { TakeOut }
 
 // The strings are drawn in these units, and stretched to however wide the columns are.
@@ -33,7 +34,7 @@ pub view Board() {
       <p>"The causes that you choose will be strung together here, from the morning backward."</p>
     } else {
       <p>"Select a cause to take it out."</p>
-      <div class="cork" tabindex="0" role="group" aria-label="The chain of causes">
+      <Cork>
         <div class="chain" style.--columns={@layout.columns} style.height="{@layout.height}px">
           <svg
             class="strings"
@@ -50,7 +51,7 @@ pub view Board() {
             </div>
           }
         </div>
-      </div>
+      </Cork>
     }
   </section>
   if @selected is some(cause) { <TakeOut cause={cause} on.close={@selected = none}/> }

@@ -1,4 +1,5 @@
-import test_tabs { css, open_tab, role, wait }
+import test_tabs { BrowserTab, css, open_tab, role, wait }
+import ../steps { explain, nine }
 
 with test_tabs
 
@@ -41,4 +42,61 @@ test "a chosen cause's passage can be read again by keyboard" {
   tab.press("tab")
   wait(1s)
   expect tab.texts(role(:tooltip)) == [story(:high_water)]
+}
+
+const left = "Scroll the board left"
+const right = "Scroll the board right"
+
+fn arrows(tab: BrowserTab) -> List<Str> {
+  wait(0.5s)
+  [left, right].filter(arrow => tab.is_visible(arrow))
+}
+
+fn is_in_full_view(tab: BrowserTab, label: Str) -> Bool {
+  (card, cork) = (tab.bounding_box(css(".knot", showing: label)), tab.bounding_box(css(".cork")))
+  cork.x <= card.x and card.x + card.width <= cork.x + cork.width
+}
+
+test "a board that's wider than its box has an arrow at each side that has more" {
+  set_time_limit(120s)
+  tab = open_tab("/?tale=rocket_piano-shunt-top_note")
+  tab.resize(390, 800)
+  expect arrows(tab) == [right] and not is_in_full_view(tab, "Morning")
+  expect not tab.overflows_horizontally(css("html"))
+  for _ in 0..5 {
+    if arrows(tab).has(right) { tab.click(right) }
+  }
+
+  expect arrows(tab) == [left] and is_in_full_view(tab, "Morning")
+  tab.resize(1280, 800)
+  expect arrows(tab) == []
+}
+
+test "the arrows work by keyboard, and one that goes leaves the focus on the board" {
+  set_time_limit(120s)
+  tab = open_tab(nine)
+  tab.resize(390, 800)
+  for (arrow, other, end) in [(right, left, "Morning"), (left, right, "Pip lets go of a kite")] {
+    expect arrows(tab) == [arrow]
+    tab.focus(arrow)
+    tab.press("enter")
+    expect arrows(tab) == [left, right]
+    tab.press("enter")
+    expect arrows(tab) == [other] and is_in_full_view(tab, end)
+    expect tab.is_focused("The chain of causes")
+  }
+}
+
+test "the arrows follow the board as it grows, shrinks, and scrolls to the focus" {
+  set_time_limit(120s)
+  tab = open_tab("/?tale=rocket_piano")
+  tab.resize(390, 800)
+  expect arrows(tab) == []
+  explain(tab, "The piano is afloat", "The shunt")
+  expect arrows(tab) == [right]
+  tab.click("Undo")
+  expect arrows(tab) == []
+  tab.visit(nine)
+  tab.focus("Take out: A raft for four hands")
+  expect arrows(tab).has(left)
 }
