@@ -4,8 +4,8 @@ import ./facts { Fact, morning }
 import ./fit { Misfit, can_have, clash, find_whole_night, fits, needs_another_mishap }
 import ./shortest { find_shortest }
 import ./timeline {
-  are_ready, holds_after, is_each_made_once, is_explained, is_loose, is_on_trust, makes_sense,
-  sole_mishap,
+  are_ready, holds_after, is_each_made_once, is_explained, is_loose, is_needed, is_on_trust,
+  makes_sense, sole_mishap,
 }
 import ./world { World, is_step, play_forward }
 
@@ -32,6 +32,11 @@ spec fn is_each_needed(choices: [Event]) -> Bool {
       morning.has(fact) or any other in choices { other.needs.has(fact) }
     }
   }
+}
+
+// Each explains a loose end of those before it.
+spec fn is_in_choosing_order(choices: [Event]) -> Bool {
+  every i in 0..choices.size { ties_up(choices[..i], choices[i]) }
 }
 
 fn is_whole_night(night: [Event]) -> Bool { makes_sense(night) and sole_mishap(night) is not none }
@@ -128,11 +133,27 @@ fn Tale.night_with(self, cause: Event) -> List<Event>? {
 // Returns the tale without one of its causes, or any others that are then no longer needed. Those
 // that stay are chosen afresh, in their old order as far as that allows.
 pub fn Tale.without(self, cause: Event) -> Tale {
+  // Any other cause stays exactly when the morning, or one that stays, needs what it brings about.
+  claim every event: Event {
+    result.choices.has(event)
+      == (event != cause
+        and @choices.has(event)
+        and any fact in event.makes { is_needed(result.choices, fact) })
+  }
+
+  claim is_in_choosing_order(result.choices)
+
   var kept = List<Event>()
   while @choices.first_where(event => event != cause and ties_up(kept, event)) is some(next) {
+    invariant every event in kept { event != cause and @choices.has(event) }
+    invariant is_each_made_once(kept) and is_each_needed(kept) and is_in_choosing_order(kept)
+
+    proof can_follow(kept, next, @way_out)
     kept.push(next)
   }
 
+  prove every event in @choices { event == cause or not ties_up(kept, event) }
+  proof is_kept_if_needed(kept, @way_out)
   tale_of(kept, @way_out)
 }
 

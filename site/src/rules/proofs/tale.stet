@@ -119,3 +119,25 @@ proof fn stay_needed(choices: [Event], in_order: [Event], cause: Event, fact: Fa
   require cause.makes.has(fact) and is_loose(in_order, fact)
   claim is_each_needed(choices + [cause])
 }
+
+proof fn can_follow(choices: [Event], cause: Event, night: [Event]) {
+  require is_each_made_once(choices) and is_each_needed(choices) and is_in_choosing_order(choices)
+  require is_each_made_once(night)
+    and night.has(cause)
+    and every event in choices { night.has(event) }
+  require ties_up(choices, cause)
+  claim is_each_made_once(choices + [cause]) and is_each_needed(choices + [cause])
+  claim is_in_choosing_order(choices + [cause])
+
+  repeats_nothing(choices, cause, night)
+}
+
+// Each fact is made once, so what a missing event makes is still loose if it's needed.
+proof fn is_kept_if_needed(kept: [Event], night: [Event]) {
+  require is_each_made_once(night) and every event in kept { night.has(event) }
+  claim every event in night {
+    kept.has(event) or every fact in event.makes { is_loose(kept, fact) == is_needed(kept, fact) }
+  }
+
+  all_are_sensible()
+}
