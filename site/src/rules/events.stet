@@ -1,6 +1,6 @@
 // Everything that can happen. An event has no hour of its own: in one tale the flood frees the
 // goat, and in another the goat lets out the flood.
-import ./facts { Fact, Thing, is_one_place_each }
+import ./facts { Fact, Thing, is_one_place_each, morning }
 
 // An event can happen when all that it `needs` is true. Each fact that it `makes` then replaces
 // whatever was true of that thing.
@@ -100,7 +100,8 @@ pub fn causes_of(fact: Fact) -> List<Event> {
 }
 
 // What the proofs need to know about the table. Nothing happens on an ordinary evening, every
-// event makes something odd and nothing else, and none moves a thing to two places.
+// event makes something odd and nothing else, and none moves a thing to two places. An event moves
+// a thing on from the one place where it needs it, and never undoes a fact of the morning.
 pub proof fn all_are_sensible() {
   claim every event: Event { event.is_sensible() }
 
@@ -113,6 +114,9 @@ fn Event.is_sensible(self) -> Bool {
     and not @makes.is_empty()
     and @makes.all(fact => fact.kind == :odd)
     and is_one_place_each(@makes)
+    and is_one_place_each(@needs)
+    and @makes.all(fact => @needs.any(need => need.thing == fact.thing) and not @needs.has(fact))
+    and not morning.any(fact => @needs.has(fact))
 }
 
 // The build works this out, which is far quicker than a proof for each row.

@@ -1,8 +1,13 @@
 // Whether a cause fits with those already chosen, and whether they can still add up to a whole
-// night. This only proposes timelines, and tale.stet checks each one before it's used.
-import ./events { Event, causes_of }
-import ./facts { Fact, Thing }
-import ./timeline { is_explained, is_needed, loose_ends }
+// night.
+import ./events { Event, all_are_sensible, causes_of }
+import ./facts { Fact, Thing, mishaps_are_pips, morning }
+import ./timeline {
+  holds_after, is_each_made_once, is_explained, is_in_order, is_in_place, is_loose, is_needed,
+  is_night_of, loose_ends,
+}
+
+part proofs/fit
 
 // Why a cause isn't offered.
 pub type Misfit =
@@ -23,8 +28,27 @@ fn must_precede(first: Event, second: Event) -> Bool {
 
 // Whether a chain of links leads from `start`, through the events, back to `start`.
 fn closes_loop(events: [Event], start: Event, is_linked: fn(Event, Event) -> Bool) -> Bool {
+  claim every night: List<Event> {
+    if runs_forward(night, is_linked)
+        and night.has(start)
+        and every event in events { night.has(event) } {
+      not result
+    }
+  }
+
   var unvisited: List<Event> = copy events, frontier: List<Event> = [start]
   while frontier.pop() is some(event) {
+    invariant every other in unvisited { events.has(other) }
+    invariant every night: List<Event> {
+      if runs_forward(night, is_linked)
+          and night.has(start)
+          and every other in events { night.has(other) } {
+        every other in frontier {
+          night.has(other) and (night.find(start) else 0) <= (night.find(other) else 0)
+        }
+      }
+    }
+
     if is_linked(event, start) { return true }
     next = unvisited.filter(other => is_linked(event, other))
     unvisited.retain(other => not next.has(other))
@@ -52,11 +76,39 @@ const at_odds = Event.all.map(first => Event.all.map(second => are_at_odds(first
 const precedes = Event.all.map(first => Event.all.map(second => must_precede(first, second)))
 
 pub fn is_at_odds(chosen: [Event], cause: Event) -> Bool {
+  claim every night: List<Event> {
+    if completes(night, chosen) and night.has(cause) and not chosen.has(cause) { not result }
+  }
+
+  claim if not result and are_agreed(chosen) { are_agreed(chosen + [cause]) }
+
+  prove every other in chosen { at_odds[Int(cause)][Int(other)] == are_at_odds(cause, other) } by {
+    tables_are_right(cause, other)
+  }
+
+  prove if are_agreed(chosen) and every other in chosen { not are_at_odds(cause, other) } {
+    are_agreed(chosen + [cause])
+  } by {
+    stay_agreed(chosen, cause)
+  }
+
   chosen.any(other => at_odds[Int(cause)][Int(other)])
 }
 
 // Whether the cause agrees with the chosen events, without looking any further back.
 pub fn fits(chosen: [Event], cause: Event) -> Bool {
+  claim every night: List<Event> {
+    if completes(night, chosen) and night.has(cause) and not chosen.has(cause) { result }
+  }
+
+  claim if result and are_agreed(chosen) { are_agreed(chosen + [cause]) }
+
+  prove every a: Event {
+    every b: Event { precedes[Int(a)][Int(b)] == must_precede(a, b) }
+  } by {
+    tables_are_right(a, b)
+  }
+
   not is_at_odds(chosen, cause)
     and not closes_loop(chosen, cause, (a, b) => precedes[Int(a)][Int(b)])
 }
@@ -82,17 +134,61 @@ pub fn clash(chosen: [Event], cause: Event) -> Misfit? {
 // Returns a whole night that includes the chosen events, earliest first, if there is one. They
 // must not clash with each other.
 pub fn find_whole_night(chosen: [Event]) -> List<Event>? {
-  choices = loose_ends(chosen)
-    .filter(fact => fact.kind == :odd)
-    .map(fact => causes_of(fact).filter(cause => fits(chosen, cause)))
+  claim if are_agreed(chosen) and result is some(night) { completes(night, chosen) }
+  claim every night: List<Event> {
+    if completes(night, chosen) { result is not none }
+  }
+
+  choices =
+    loose_ends(chosen).filter(fact => fact.kind == :odd).map(fact => fitting_causes(chosen, fact))
 
   // Starting with the loose end that has the fewest causes finds a dead end soonest.
-  fewest = choices.min_by(causes => causes.size) else return in_time_order(chosen)
-  for cause in fewest {
+  fewest = choices.min_by(causes => causes.size) else {
+    prove has_no_odd_end(chosen)
+    night = in_time_order(chosen)
+    prove if are_agreed(chosen) { completes(night, chosen) } by { same_events(chosen, night) }
+    return night
+  }
+
+  prove every night: List<Event> {
+    if completes(night, chosen) {
+      any cause in fewest { night.has(cause) }
+    }
+  }
+
+  for at, cause in fewest {
+    invariant every night: List<Event> {
+      if completes(night, chosen) {
+        every tried in fewest[..at] { not night.has(tried) }
+      }
+    }
+
     if find_whole_night(chosen + [cause]) is some(night) { return night }
   }
 
   none
+}
+
+fn fitting_causes(chosen: [Event], fact: Fact) -> List<Event> {
+  claim if are_agreed(chosen) {
+    every cause in result { are_agreed(chosen + [cause]) }
+  }
+
+  claim every night: List<Event> {
+    if completes(night, chosen) and fact.kind == :odd and is_loose(chosen, fact) {
+      any cause in result { night.has(cause) }
+    }
+  }
+
+  prove every night: List<Event> {
+    if completes(night, chosen) and fact.kind == :odd and is_loose(chosen, fact) {
+      any cause in night { cause.makes.has(fact) and not chosen.has(cause) }
+    }
+  } by {
+    goes_on(night, chosen, fact)
+  }
+
+  causes_of(fact).filter(cause => fits(chosen, cause))
 }
 
 // Whether any finished tale has the chosen events and the cause. A tale has only what it needs, so
@@ -110,8 +206,20 @@ pub fn can_have(chosen: [Event], cause: Event) -> Bool {
 // first and the piano is kept for last. Otherwise a cause goes right before its effect, so that the
 // telling follows one thread at a time.
 fn in_time_order(events: [Event]) -> List<Event> {
+  claim is_sorted(result) and result.all_distinct(event => event)
+  claim every event: Event { result.has(event) == events.has(event) }
+
   var waiting: List<Event> = copy events, later = List<Event>()
   while not waiting.is_empty() {
+    invariant is_sorted(later) and later.all_distinct(event => event)
+    invariant every event: Event {
+      events.has(event) == (waiting.has(event) or later.has(event))
+    }
+
+    invariant every event in later {
+      every other in waiting { event != other and not must_precede(event, other) }
+    }
+
     ready = waiting.filter(event => not waiting.any(other => must_precede(event, other)))
     latest = ready.min_by(
       event => (

@@ -1,7 +1,10 @@
 // The player's account of the night, which grows backward from the morning one cause at a time.
 import ./events { Event, all_are_sensible, causes_of }
 import ./facts { Fact, morning }
-import ./fit { Misfit, can_have, clash, find_whole_night, fits, needs_another_mishap }
+import ./fit {
+  Misfit, are_agreed, can_have, clash, completes, find_whole_night, fits, needs_another_mishap,
+  night_is_tidy, tidy_is_whole,
+}
 import ./shortest { find_shortest }
 import ./timeline {
   are_ready, holds_after, is_each_made_once, is_explained, is_loose, is_needed, is_on_trust,
@@ -22,7 +25,7 @@ pub type Tale {
   // Just what was chosen happens, once each, and the morning or another event depends on it.
   claim every event: Event { @events.has(event) == @choices.has(event) }
   claim @events.all_distinct(event => event) and @choices.all_distinct(event => event)
-  claim is_each_needed(@choices)
+  claim is_each_needed(@choices) and is_in_choosing_order(@choices)
   // Whatever the player has chosen is part of some whole night.
   claim is_whole_night(@way_out) and every event in @choices { @way_out.has(event) }
 
@@ -39,21 +42,29 @@ spec fn is_in_choosing_order(choices: [Event]) -> Bool {
   every i in 0..choices.size { ties_up(choices[..i], choices[i]) }
 }
 
-fn is_whole_night(night: [Event]) -> Bool { makes_sense(night) and sole_mishap(night) is not none }
+spec fn is_whole_night(night: [Event]) -> Bool { makes_sense(night) and sole_mishap(night) is not none }
 
-// The search isn't proved, so what it finds is checked here.
-fn checked_night(choices: [Event]) -> List<Event>? {
+// Returns a whole night that has all the choices, if there is one.
+fn night_for(choices: [Event]) -> List<Event>? {
+  proved require are_agreed(choices)
   claim if result is some(night) {
     is_whole_night(night) and every event in choices { night.has(event) }
   }
 
+  claim every night: List<Event> {
+    if completes(night, choices) { result is not none }
+  }
+
   night = try find_whole_night(choices)
-  if is_whole_night(night) and choices.all(event => night.has(event)) { night } else { none }
+  proof tidy_is_whole(night)
+  night
 }
 
 // The choices happen in the order that the night has them.
 fn tale_of(choices: [Event], night: [Event]) -> Tale {
-  proved require is_each_made_once(choices) and is_each_needed(choices)
+  proved require is_each_made_once(choices)
+    and is_each_needed(choices)
+    and is_in_choosing_order(choices)
   proved require is_whole_night(night) and every event in choices { night.has(event) }
   claim result.choices == choices
 
@@ -66,7 +77,7 @@ fn tale_of(choices: [Event], night: [Event]) -> Tale {
 pub fn Tale.new() -> Tale {
   claim result.choices == []
 
-  tale_of([], checked_night([]) else panic("the morning has an explanation"))
+  tale_of([], night_for([]) else panic("the morning has an explanation"))
 }
 
 pub fn Tale.loose_ends(self) -> List<Fact> { timeline.loose_ends(@events) }
@@ -100,34 +111,29 @@ pub fn Tale.with_cause(self, cause: Event) -> Tale? {
     longer.choices == @choices + [cause] and any fact in cause.makes { is_loose(@events, fact) }
   }
 
+  // No cause is held back that some whole night has, along with all that's been chosen.
+  claim every night: List<Event> {
+    if completes(night, @choices)
+        and night.has(cause)
+        and any fact in cause.makes { is_loose(@events, fact) } {
+      result is not none
+    }
+  }
+
   claim if @way_out.has(cause) and any fact in cause.makes { is_loose(@events, fact) } {
     result is not none
   }
 
+  proof is_consistent(self)
   explained = @explained_by(cause)
   if explained.is_empty() { return none }
   prove cause.makes.has(explained[0]) and is_loose(@events, explained[0])
   prove not @events.has(cause)
-  night = try @night_with(cause)
-  proof repeats_nothing(@choices, cause, night)
-  proof stay_needed(@choices, @events, cause, explained[0])
-  tale_of(copy @choices + [cause], night)
-}
-
-// Returns a whole night that has the cause, along with all that's been chosen.
-fn Tale.night_with(self, cause: Event) -> List<Event>? {
-  claim if result is some(night) {
-    is_whole_night(night) and night.has(cause) and every event in @choices { night.has(event) }
-  }
-
-  claim if @way_out.has(cause) { result is not none }
-
-  if fits(@choices, cause) and checked_night(copy @choices + [cause]) is some(night) {
-    return night
-  }
-
-  // The known night will still do, so a search that missed it couldn't leave the player stuck.
-  if @way_out.has(cause) { @way_out } else { none }
+  if not fits(@choices, cause) { return none }
+  choices = copy @choices + [cause]
+  night = try night_for(choices)
+  proof can_follow(@choices, cause, night)
+  tale_of(choices, night)
 }
 
 // Returns the tale without one of its causes, or any others that are then no longer needed. Those
@@ -140,8 +146,6 @@ pub fn Tale.without(self, cause: Event) -> Tale {
         and @choices.has(event)
         and any fact in event.makes { is_needed(result.choices, fact) })
   }
-
-  claim is_in_choosing_order(result.choices)
 
   var kept = List<Event>()
   while @choices.first_where(event => event != cause and ties_up(kept, event)) is some(next) {
@@ -249,8 +253,24 @@ pub fn Tale.played_forward(self) -> List<World>? {
 // Makes the choices one after another, and returns none if any of them wouldn't be offered.
 pub fn retell(choices: [Event]) -> Tale? {
   claim if result is some(retold) { retold.choices == choices }
+  claim every night: List<Event> {
+    if completes(night, choices) and is_in_choosing_order(choices) { result is not none }
+  }
 
   var tale = Tale()
-  for cause in choices { tale = try tale.with_cause(cause) }
+  for at, cause in choices {
+    invariant tale.choices == choices[..at]
+
+    proof is_consistent(tale)
+    tale = try tale.with_cause(cause)
+  }
+
   tale
+}
+
+// Any tale could have been chosen, however it came about, and so its link opens.
+pub proof fn can_be_retold(tale: Tale) {
+  claim if retell(tale.choices) returns retold { retold?.choices == tale.choices }
+
+  is_consistent(tale)
 }

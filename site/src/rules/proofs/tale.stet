@@ -114,12 +114,6 @@ proof fn happen_once(chosen: [Event]) {
   all_are_sensible()
 }
 
-proof fn stay_needed(choices: [Event], in_order: [Event], cause: Event, fact: Fact) {
-  require is_each_needed(choices) and every event in in_order { choices.has(event) }
-  require cause.makes.has(fact) and is_loose(in_order, fact)
-  claim is_each_needed(choices + [cause])
-}
-
 proof fn can_follow(choices: [Event], cause: Event, night: [Event]) {
   require is_each_made_once(choices) and is_each_needed(choices) and is_in_choosing_order(choices)
   require is_each_made_once(night)
@@ -140,4 +134,19 @@ proof fn is_kept_if_needed(kept: [Event], night: [Event]) {
   }
 
   all_are_sensible()
+}
+
+// A tale in the searches' terms.
+proof fn is_consistent(tale: Tale) {
+  claim completes(tale.way_out, tale.choices) and are_agreed(tale.choices)
+  claim every fact: Fact { is_loose(tale.events, fact) == is_loose(tale.choices, fact) }
+
+  if sole_mishap(tale.way_out) is some(mishap) { night_is_tidy(tale.way_out, mishap) }
+  prove every fact: Fact {
+    is_needed(tale.events, fact) == is_needed(tale.choices, fact)
+  }
+
+  prove every fact: Fact {
+    is_explained(tale.events, fact) == is_explained(tale.choices, fact)
+  }
 }
