@@ -143,13 +143,7 @@ pub fn find_whole_night(chosen: [Event]) -> List<Event>? {
     loose_ends(chosen).filter(fact => fact.kind == :odd).map(fact => fitting_causes(chosen, fact))
 
   // Starting with the loose end that has the fewest causes finds a dead end soonest.
-  fewest = choices.min_by(causes => causes.size) else {
-    prove has_no_odd_end(chosen)
-    night = in_time_order(chosen)
-    prove if are_agreed(chosen) { completes(night, chosen) } by { same_events(chosen, night) }
-    return night
-  }
-
+  fewest = choices.min_by(causes => causes.size) else return in_time_order(chosen)
   prove every night: List<Event> {
     if completes(night, chosen) {
       any cause in fewest { night.has(cause) }
@@ -205,9 +199,10 @@ pub fn can_have(chosen: [Event], cause: Event) -> Bool {
 // The order is built from the morning backward. Where it's free, what the mishap sets off comes
 // first and the piano is kept for last. Otherwise a cause goes right before its effect, so that the
 // telling follows one thread at a time.
-fn in_time_order(events: [Event]) -> List<Event> {
-  claim is_sorted(result) and result.all_distinct(event => event)
-  claim every event: Event { result.has(event) == events.has(event) }
+pub fn in_time_order(events: [Event]) -> List<Event> {
+  claim if are_agreed(events) and has_no_odd_end(events) {
+    completes(result, events) and result.size == events.size and every event in result { events.has(event) }
+  }
 
   var waiting: List<Event> = copy events, later = List<Event>()
   while not waiting.is_empty() {
@@ -233,5 +228,6 @@ fn in_time_order(events: [Event]) -> List<Event> {
     later.insert(0, latest)
   }
 
+  proof same_events(events, later)
   later
 }

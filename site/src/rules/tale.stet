@@ -3,12 +3,12 @@ import ./events { Event, all_are_sensible, causes_of }
 import ./facts { Fact, morning }
 import ./fit {
   Misfit, are_agreed, can_have, clash, completes, find_whole_night, fits, needs_another_mishap,
-  night_is_tidy, tidy_is_whole,
+  night_is_tidy, needs_one_mishap, tidy_is_whole,
 }
-import ./shortest { find_shortest }
+import ./shortest { find_shortest, finishes }
 import ./timeline {
-  are_ready, holds_after, is_each_made_once, is_explained, is_loose, is_needed, is_on_trust,
-  makes_sense, sole_mishap,
+  are_ready, holds_after, is_each_made_once, is_explained, is_loose, is_needed, is_night_of,
+  is_on_trust, makes_sense, sole_mishap,
 }
 import ./world { World, is_step, play_forward }
 
@@ -42,7 +42,9 @@ spec fn is_in_choosing_order(choices: [Event]) -> Bool {
   every i in 0..choices.size { ties_up(choices[..i], choices[i]) }
 }
 
-spec fn is_whole_night(night: [Event]) -> Bool { makes_sense(night) and sole_mishap(night) is not none }
+spec fn is_whole_night(night: [Event]) -> Bool {
+  makes_sense(night) and sole_mishap(night) is not none
+}
 
 // Returns a whole night that has all the choices, if there is one.
 fn night_for(choices: [Event]) -> List<Event>? {
@@ -207,16 +209,78 @@ pub fn Tale.mishap(self) -> Fact? {
 
 // The fewest causes of any finished tale that has all these choices, and begins with the mishap.
 pub fn Tale.best_possible(self, mishap: Fact) -> Int? {
+  // Some whole night has just that many events. None has fewer, or any number if it's out of reach.
+  claim if result is some(best) {
+    any night: List<Event> { @can_end_as(night, mishap) and night.size == best }
+  }
+
+  claim every night: List<Event> {
+    if @can_end_as(night, mishap) { result is some(best) and best <= night.size }
+  }
+
+  proof is_consistent(self)
+  prove every night: List<Event> {
+    @can_end_as(night, mishap) == finishes(night, @choices, mishap)
+  } by {
+    is_what_is_sought(self, night, mishap)
+  }
+
+  prove every night: List<Event> {
+    if finishes(night, @choices, mishap) { night.size <= Event.all.size }
+  } by {
+    pigeonhole_in_range(night, event => Int(event), 0, Event.all.size)
+  }
+
   if @choices.any(event => needs_another_mishap(event, mishap)) { return none }
   find_shortest(@choices, mishap, Event.all.size + 1)?.size
 }
 
+spec fn Tale.can_end_as(self, night: [Event], mishap: Fact) -> Bool {
+  is_night_of(night, mishap) and every event in @choices { night.has(event) }
+}
+
 // The first offer for a loose end that keeps the mishap's best possible as it is.
 pub fn Tale.hint(self, mishap: Fact, fact: Fact) -> Event? {
+  claim if result is some(cause) {
+    cause.makes.has(fact)
+      and @with_cause(cause) is some(longer)
+      and longer.best_possible(mishap) == @best_possible(mishap)
+  }
+
+  // A mishap within reach has a hint for every loose end.
+  claim if @best_possible(mishap) is not none and fact.kind == :odd and is_loose(@events, fact) {
+    result is not none
+  }
+
   best = try @best_possible(mishap)
-  @offers(fact).first_where(
-    cause => @with_cause(cause) is some(longer) and longer.best_possible(mishap) == best
-  )
+  causes = causes_of(fact)
+  spec is_open = fact.kind == :odd and is_loose(@events, fact)
+  prove every night: List<Event> {
+    if is_open and @can_end_as(night, mishap) {
+      completes(night, @choices) and any cause in causes { night.has(cause) }
+    }
+  } by {
+    settles(self, night, mishap, fact)
+    is_what_is_sought(self, night, mishap)
+  }
+
+  for at, cause in causes {
+    // A shortest night would still be the shortest once one of its causes was chosen.
+    invariant every night: List<Event> {
+      if is_open and @can_end_as(night, mishap) and night.size == best {
+        every tried in causes[..at] { not night.has(tried) }
+      }
+    }
+
+    longer = @with_cause(cause) else continue
+    prove every night: List<Event> {
+      longer.can_end_as(night, mishap) == (@can_end_as(night, mishap) and night.has(cause))
+    }
+
+    if longer.best_possible(mishap) == best { return cause }
+  }
+
+  none
 }
 
 // The world before each event of a finished tale, and then in the morning.
@@ -273,4 +337,40 @@ pub proof fn can_be_retold(tale: Tale) {
   claim if retell(tale.choices) returns retold { retold?.choices == tale.choices }
 
   is_consistent(tale)
+}
+
+// No tale can beat the number that was shown on the way to it, or begin with a mishap out of reach.
+pub proof fn is_never_beaten(tale: Tale, finished: Tale, mishap: Fact) {
+  require finished.mishap() == mishap
+  require every cause in tale.choices { finished.choices.has(cause) }
+  claim if tale.best_possible(mishap) returns shown {
+    shown is some(best) and best <= finished.choices.size
+  }
+
+  pigeonhole(finished.events, event => event, finished.choices)
+  prove tale.can_end_as(finished.events, mishap)
+}
+
+// Each hint adds a cause and keeps the number, so following them has to finish, and in just that
+// many.
+pub proof fn is_met_at_the_end(tale: Tale, mishap: Fact, best: Int) {
+  require tale.best_possible(mishap) == best
+  claim tale.choices.size <= best
+  claim if tale.mishap() is some(found) { found == mishap and tale.choices.size == best }
+
+  prove every night: List<Event> {
+    if tale.can_end_as(night, mishap) { tale.choices.size <= night.size }
+  } by {
+    pigeonhole(tale.choices, event => event, night)
+  }
+
+  if tale.mishap() is some(found) {
+    prove every night: List<Event> {
+      if tale.can_end_as(night, mishap) { found == mishap }
+    } by {
+      settles(tale, night, mishap, found)
+    }
+
+    is_never_beaten(tale, tale, mishap)
+  }
 }

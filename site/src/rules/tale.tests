@@ -83,7 +83,10 @@ test "no cause is held back that fits: a finished tale can be reached in any ord
   expect goal.mishap() is not none and tale.mishap() == goal.mishap()
 }
 
-test "a cause is offered just when it doesn't clash, and the search finds a night for it" (dice: [(u8, u8); 8], length: u8) {
+test "a cause is offered just when it doesn't clash, and the search finds a night for it" (
+  dice: [(u8, u8); 8],
+  length: u8,
+) {
   set_time_limit(120s)
   tale = rolled(dice[..Int(length) % 8])
   for cause in tale.unexplained().flat_map(causes_of) {

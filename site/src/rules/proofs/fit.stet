@@ -210,10 +210,14 @@ pub proof fn goes_on(night: [Event], chosen: [Event], fact: Fact) {
 }
 
 proof fn same_events(chosen: [Event], night: [Event]) {
-  require are_agreed(chosen) and has_no_odd_end(chosen)
   require is_sorted(night) and night.all_distinct(event => event)
   require every event: Event { night.has(event) == chosen.has(event) }
-  claim completes(night, chosen)
+  claim if are_agreed(chosen) and has_no_odd_end(chosen) { completes(night, chosen) and night.size == chosen.size }
+
+  if are_agreed(chosen) {
+    pigeonhole(chosen, event => event, night)
+    pigeonhole(night, event => event, chosen)
+  }
 
   prove every fact: Fact { is_needed(night, fact) == is_needed(chosen, fact) }
   prove every fact: Fact { is_explained(night, fact) == is_explained(chosen, fact) }

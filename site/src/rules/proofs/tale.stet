@@ -150,3 +150,32 @@ proof fn is_consistent(tale: Tale) {
     is_explained(tale.events, fact) == is_explained(tale.choices, fact)
   }
 }
+
+proof fn is_what_is_sought(tale: Tale, night: [Event], mishap: Fact) {
+  claim tale.can_end_as(night, mishap) == finishes(night, tale.choices, mishap)
+
+  if is_night_of(night, mishap) {
+    night_is_tidy(night, mishap)
+    needs_one_mishap(night, mishap)
+  } else if finishes(night, tale.choices, mishap) {
+    tidy_is_whole(night)
+    prove every other: Fact {
+      if is_night_of(night, other) { other == mishap }
+    } by {
+      prove is_loose(night, other) and not morning.has(other)
+    }
+  }
+}
+
+proof fn settles(tale: Tale, night: [Event], mishap: Fact, fact: Fact) {
+  require tale.can_end_as(night, mishap) and is_loose(tale.events, fact)
+  claim if fact.kind == :odd {
+    any cause in night { cause.makes.has(fact) }
+  } else {
+    fact == mishap
+  }
+
+  prove every event in tale.events { night.has(event) }
+  prove is_needed(night, fact)
+  prove fact.kind == :odd or not is_explained(night, fact) by { all_are_sensible() }
+}
