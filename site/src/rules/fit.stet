@@ -201,7 +201,9 @@ pub fn can_have(chosen: [Event], cause: Event) -> Bool {
 // telling follows one thread at a time.
 pub fn in_time_order(events: [Event]) -> List<Event> {
   claim if are_agreed(events) and has_no_odd_end(events) {
-    completes(result, events) and result.size == events.size and every event in result { events.has(event) }
+    completes(result, events)
+      and result.size == events.size
+      and every event in result { events.has(event) }
   }
 
   var waiting: List<Event> = copy events, later = List<Event>()

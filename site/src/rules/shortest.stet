@@ -1,7 +1,10 @@
 // The search for the shortest way to finish a tale.
 import ./events { Event, causes_of }
 import ./facts { Fact, morning }
-import ./fit { are_agreed, completes, fits, goes_on, has_no_odd_end, in_time_order, is_at_odds, needs_another_mishap }
+import ./fit {
+  are_agreed, completes, fits, goes_on, has_no_odd_end, in_time_order, is_at_odds,
+  needs_another_mishap,
+}
 import ./timeline { is_explained, is_loose }
 
 pub spec fn suit(events: [Event], mishap: Fact) -> Bool {
@@ -21,16 +24,23 @@ pub fn find_shortest(chosen: [Event], mishap: Fact, to_beat: Int) -> List<Event>
     if finishes(night, chosen, mishap) { (result?.size else to_beat) <= night.size }
   }
 
-  prove every night: List<Event> { if completes(night, chosen) { chosen.size <= night.size } } by {
+  prove every night: List<Event> {
+    if completes(night, chosen) { chosen.size <= night.size }
+  } by {
     pigeonhole(chosen, event => event, night)
   }
 
   if chosen.size >= to_beat { return none }
   choices = unexplained(chosen).map(fact => candidates(chosen, mishap, fact))
   fewest = choices.min_by(causes => causes.size) else return in_time_order(chosen)
-  prove every cause in fewest { not needs_another_mishap(cause, mishap) and not chosen.has(cause) }
+  prove every cause in fewest {
+    not needs_another_mishap(cause, mishap) and not chosen.has(cause)
+  }
+
   prove every night: List<Event> {
-    if finishes(night, chosen, mishap) { any cause in fewest { night.has(cause) } }
+    if finishes(night, chosen, mishap) {
+      any cause in fewest { night.has(cause) }
+    }
   }
 
   var best: List<Event>? = none
@@ -42,7 +52,9 @@ pub fn find_shortest(chosen: [Event], mishap: Fact, to_beat: Int) -> List<Event>
       }
     }
 
-    prove every night: List<Event> { if completes(night, chosen) and night.has(cause) { chosen.size + 1 <= night.size } } by {
+    prove every night: List<Event> {
+      if completes(night, chosen) and night.has(cause) { chosen.size + 1 <= night.size }
+    } by {
       pigeonhole(chosen + [cause], event => event, night)
     }
 
@@ -56,7 +68,9 @@ pub fn find_shortest(chosen: [Event], mishap: Fact, to_beat: Int) -> List<Event>
 
 // The odd loose ends, with repeats, which is quicker than going through the table of facts.
 fn unexplained(chosen: [Event]) -> List<Fact> {
-  claim every fact: Fact { result.has(fact) == (fact.kind == :odd and is_loose(chosen, fact)) }
+  claim every fact: Fact {
+    result.has(fact) == (fact.kind == :odd and is_loose(chosen, fact))
+  }
 
   needs = morning + chosen.flat_map(event => event.needs)
   needs.filter(fact => fact.kind == :odd and not is_explained(chosen, fact))
@@ -67,16 +81,28 @@ const causes_by_fact = Fact.all.map(causes_of)
 // Looking for loops is slow, so that's left until a candidate is tried.
 fn candidates(chosen: [Event], mishap: Fact, fact: Fact) -> List<Event> {
   proved require fact.kind == :odd and is_loose(chosen, fact)
-  claim every cause in result { not needs_another_mishap(cause, mishap) and not chosen.has(cause) }
+  claim every cause in result {
+    not needs_another_mishap(cause, mishap) and not chosen.has(cause)
+  }
+
   claim every night: List<Event> {
-    if finishes(night, chosen, mishap) { any cause in result { night.has(cause) } }
+    if finishes(night, chosen, mishap) {
+      any cause in result { night.has(cause) }
+    }
   }
 
   prove Fact.all[Int(fact)] == fact
-  prove every cause: Event { causes_by_fact[Int(fact)].has(cause) == cause.makes.has(fact) }
+  prove every cause: Event {
+    causes_by_fact[Int(fact)].has(cause) == cause.makes.has(fact)
+  }
+
   prove every night: List<Event> {
-    if completes(night, chosen) { any cause in night { cause.makes.has(fact) and not chosen.has(cause) } }
-  } by { goes_on(night, chosen, fact) }
+    if completes(night, chosen) {
+      any cause in night { cause.makes.has(fact) and not chosen.has(cause) }
+    }
+  } by {
+    goes_on(night, chosen, fact)
+  }
 
   causes_by_fact[Int(fact)].filter(
     cause => not needs_another_mishap(cause, mishap) and not is_at_odds(chosen, cause)

@@ -186,7 +186,11 @@ pub fn Tale.ruled_out(self, fact: Fact) -> List<(Event, Misfit)> {
     result.any(row => row.0 == cause) == (cause.makes.has(fact) and @with_cause(cause) is none)
   }
 
-  causes_of(fact).filter(cause => @with_cause(cause) is none).map(cause => (cause, @misfit(cause)))
+  refused = causes_of(fact).filter(cause => @with_cause(cause) is none)
+  rows = refused.map(cause => (cause, @misfit(cause)))
+  prove every i in 0..refused.size { rows[i].0 == refused[i] }
+  prove every cause: Event { rows.any(row => row.0 == cause) == refused.has(cause) }
+  rows
 }
 
 fn Tale.misfit(self, cause: Event) -> Misfit {

@@ -1,7 +1,9 @@
 // The state of the town, and how a timeline plays forward from the evening.
 import ./events { Event, all_are_sensible }
 import ./facts { Fact, Thing, is_one_place_each, mishaps_are_pips, morning }
-import ./timeline { holds_after, is_explained, makes_sense, sole_mishap }
+import ./timeline {
+  are_ready, holds_after, is_explained, is_needed, is_on_trust, makes_sense, sole_mishap,
+}
 
 pub type World { pub readonly facts: List<Fact> }
   // Each thing is in one place at a time. Only Pip may be nowhere, as she is before her mishap.
@@ -101,4 +103,12 @@ proof fn needs_hold(timeline: [Event], mishap: Fact) {
   prove every fact: Fact { fact.kind != :mishap or not is_explained(timeline, fact) } by {
     all_are_sensible()
   }
+
+  prove every i in 0..timeline.size {
+    every fact in timeline[i].needs {
+      is_needed(timeline, fact) and not is_on_trust(timeline, fact)
+    }
+  }
+
+  prove every i in 0..timeline.size { are_ready(timeline, i, timeline[i].needs) }
 }

@@ -212,7 +212,9 @@ pub proof fn goes_on(night: [Event], chosen: [Event], fact: Fact) {
 proof fn same_events(chosen: [Event], night: [Event]) {
   require is_sorted(night) and night.all_distinct(event => event)
   require every event: Event { night.has(event) == chosen.has(event) }
-  claim if are_agreed(chosen) and has_no_odd_end(chosen) { completes(night, chosen) and night.size == chosen.size }
+  claim if are_agreed(chosen) and has_no_odd_end(chosen) {
+    completes(night, chosen) and night.size == chosen.size
+  }
 
   if are_agreed(chosen) {
     pigeonhole(chosen, event => event, night)
