@@ -144,12 +144,6 @@ pub fn find_whole_night(chosen: [Event]) -> List<Event>? {
 
   // Starting with the loose end that has the fewest causes finds a dead end soonest.
   fewest = choices.min_by(causes => causes.size) else return in_time_order(chosen)
-  prove every night: List<Event> {
-    if completes(night, chosen) {
-      any cause in fewest { night.has(cause) }
-    }
-  }
-
   for at, cause in fewest {
     invariant every night: List<Event> {
       if completes(night, chosen) {
@@ -208,6 +202,7 @@ pub fn in_time_order(events: [Event]) -> List<Event> {
 
   var waiting: List<Event> = copy events, later = List<Event>()
   while not waiting.is_empty() {
+    // What's been placed is in order, and none of it has to precede what's waiting.
     invariant is_sorted(later) and later.all_distinct(event => event)
     invariant every event: Event {
       events.has(event) == (waiting.has(event) or later.has(event))

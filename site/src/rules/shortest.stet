@@ -2,23 +2,22 @@
 import ./events { Event, causes_of }
 import ./facts { Fact, morning }
 import ./fit {
-  are_agreed, completes, fits, goes_on, has_no_odd_end, in_time_order, is_at_odds,
-  needs_another_mishap,
+  are_agreed, completes, fits, goes_on, in_time_order, is_at_odds, needs_another_mishap,
 }
 import ./timeline { is_explained, is_loose }
 
-pub spec fn suit(events: [Event], mishap: Fact) -> Bool {
+pub spec fn need_only(events: [Event], mishap: Fact) -> Bool {
   every event in events { not needs_another_mishap(event, mishap) }
 }
 
 // Whether it's a whole night that has the chosen events, and begins with the mishap.
 pub spec fn finishes(night: [Event], chosen: [Event], mishap: Fact) -> Bool {
-  completes(night, chosen) and suit(night, mishap)
+  completes(night, chosen) and need_only(night, mishap)
 }
 
 // Returns the shortest night that finishes the chosen events, if it has fewer than `to_beat`.
 pub fn find_shortest(chosen: [Event], mishap: Fact, to_beat: Int) -> List<Event>? {
-  proved require are_agreed(chosen) and suit(chosen, mishap)
+  proved require are_agreed(chosen) and need_only(chosen, mishap)
   claim if result is some(found) { finishes(found, chosen, mishap) and found.size < to_beat }
   claim every night: List<Event> {
     if finishes(night, chosen, mishap) { (result?.size else to_beat) <= night.size }
@@ -50,12 +49,6 @@ pub fn find_shortest(chosen: [Event], mishap: Fact, to_beat: Int) -> List<Event>
       if finishes(night, chosen, mishap) and any tried in fewest[..at] { night.has(tried) } {
         (best?.size else to_beat) <= night.size
       }
-    }
-
-    prove every night: List<Event> {
-      if completes(night, chosen) and night.has(cause) { chosen.size + 1 <= night.size }
-    } by {
-      pigeonhole(chosen + [cause], event => event, night)
     }
 
     record = best?.size else to_beat
@@ -91,7 +84,6 @@ fn candidates(chosen: [Event], mishap: Fact, fact: Fact) -> List<Event> {
     }
   }
 
-  prove Fact.all[Int(fact)] == fact
   prove every cause: Event {
     causes_by_fact[Int(fact)].has(cause) == cause.makes.has(fact)
   }

@@ -130,7 +130,6 @@ pub fn Tale.with_cause(self, cause: Event) -> Tale? {
   explained = @explained_by(cause)
   if explained.is_empty() { return none }
   prove cause.makes.has(explained[0]) and is_loose(@events, explained[0])
-  prove not @events.has(cause)
   if not fits(@choices, cause) { return none }
   choices = copy @choices + [cause]
   night = try night_for(choices)
@@ -152,7 +151,6 @@ pub fn Tale.without(self, cause: Event) -> Tale {
   var kept = List<Event>()
   while @choices.first_where(event => event != cause and ties_up(kept, event)) is some(next) {
     invariant every event in kept { event != cause and @choices.has(event) }
-    invariant is_each_made_once(kept) and is_each_needed(kept) and is_in_choosing_order(kept)
 
     proof can_follow(kept, next, @way_out)
     kept.push(next)
@@ -188,7 +186,6 @@ pub fn Tale.ruled_out(self, fact: Fact) -> List<(Event, Misfit)> {
 
   refused = causes_of(fact).filter(cause => @with_cause(cause) is none)
   rows = refused.map(cause => (cause, @misfit(cause)))
-  prove every i in 0..refused.size { rows[i].0 == refused[i] }
   prove every cause: Event { rows.any(row => row.0 == cause) == refused.has(cause) }
   rows
 }
@@ -265,7 +262,6 @@ pub fn Tale.hint(self, mishap: Fact, fact: Fact) -> Event? {
     }
   } by {
     settles(self, night, mishap, fact)
-    is_what_is_sought(self, night, mishap)
   }
 
   for at, cause in causes {

@@ -58,8 +58,6 @@ proof fn nothing_is_used_too_soon(night: [Event], mishap: Fact, earlier: Int, la
   prove every fact in night[later].needs {
     if uses_up(night[earlier], fact) { false }
   } by {
-    prove is_needed(night, fact)
-    prove holds_after(night, later, fact)
     was_made_since(night, earlier, later, fact)
   }
 }
@@ -164,6 +162,8 @@ proof fn tidy_is_in_place(night: [Event]) {
   prove every fact in morning { holds_after(night, night.size, fact) } by {
     all_are_sensible()
     prove is_needed(night, fact)
+
+    // No event needs a fact of the morning, so none uses it up.
     holds_until_used(night, night.size, fact)
   }
 }
@@ -194,11 +194,6 @@ pub proof fn tidy_is_whole(night: [Event]) {
 proof fn stay_agreed(chosen: [Event], cause: Event) {
   require are_agreed(chosen) and every other in chosen { not are_at_odds(cause, other) }
   claim are_agreed(chosen + [cause])
-
-  prove every other in chosen { not are_at_odds(other, cause) }
-  prove not cause.makes.is_empty() by { all_are_sensible() }
-  prove cause.makes.has(cause.makes[0])
-  prove not chosen.has(cause)
 }
 
 // A tidy night has a cause for each odd loose end of any part of it.
@@ -220,7 +215,4 @@ proof fn same_events(chosen: [Event], night: [Event]) {
     pigeonhole(chosen, event => event, night)
     pigeonhole(night, event => event, chosen)
   }
-
-  prove every fact: Fact { is_needed(night, fact) == is_needed(chosen, fact) }
-  prove every fact: Fact { is_explained(night, fact) == is_explained(chosen, fact) }
 }

@@ -90,14 +90,6 @@ proof fn still_holds(night: [Event], choices: [Event], count: Int, fact: Fact) {
   }
 }
 
-proof fn repeats_nothing(choices: [Event], cause: Event, night: [Event]) {
-  require is_each_made_once(choices) and is_each_made_once(night)
-  require night.has(cause)
-    and not choices.has(cause)
-    and every event in choices { night.has(event) }
-  claim is_each_made_once(choices + [cause])
-}
-
 // The whole night leaves no odd fact loose, so it has a cause for each one that a part of it does.
 proof fn has_a_cause(chosen: [Event], night: [Event], fact: Fact) {
   require is_whole_night(night) and every event in chosen { night.has(event) }
@@ -122,8 +114,6 @@ proof fn can_follow(choices: [Event], cause: Event, night: [Event]) {
   require ties_up(choices, cause)
   claim is_each_made_once(choices + [cause]) and is_each_needed(choices + [cause])
   claim is_in_choosing_order(choices + [cause])
-
-  repeats_nothing(choices, cause, night)
 }
 
 // Each fact is made once, so what a missing event makes is still loose if it's needed.
@@ -161,8 +151,6 @@ proof fn is_what_is_sought(tale: Tale, night: [Event], mishap: Fact) {
     tidy_is_whole(night)
     prove every other: Fact {
       if is_night_of(night, other) { other == mishap }
-    } by {
-      prove is_loose(night, other) and not morning.has(other)
     }
   }
 }
