@@ -110,3 +110,14 @@ test "a cause is taken out by touch, and the question fits a phone" {
   tab.tap("Take it out")
   expect tab.address() == "/?tale=mother-floating_gate-alarm_clock-cloudburst-lantern-tangle"
 }
+
+test "the longest tale there is can be taken apart, and put back by Undo" {
+  set_time_limit(120s)
+  longest = "/?tale=catapult-anthem-current-piracy-sluice_rope-sting-launch-brick-alarm_clock-bullseye-bunting-own_goal-captive_audience-standoff-wrong_time-unattended"
+  tab = open_tab(longest)
+  expect tab.texts(css(".board h2 small")) == ["16 causes"]
+  for cause in [title(:catapult), title(:piracy), title(:captive_audience)] { take_out(tab, cause) }
+  expect listed(tab).size == 3 and tab.count(css(".knot")) == 0
+  for _ in 0..3 { tab.click("Undo") }
+  expect tab.address() == longest and tab.is_visible("Album 0/4")
+}
