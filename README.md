@@ -69,24 +69,28 @@ It's written in Stet, whose pages are experimental. It has been tried only in Ch
 
 ## The rules, and how they're kept
 
-**Checked for every cause that's offered.** An unproved search proposes a whole night that has the
-cause, all the earlier choices, and one mishap as its only loose end. The cause is offered only if
-such a night has passed a check. It's proved that no tale can exist without one, and so in any tale:
-
-- Every cause comes before its effects, and no chain of causes leads back to where it began.
-- Whatever an event needs is either yet to be explained, or still where the earlier events left it.
-- No fact is brought about twice.
-
 **Proved.**
 
-- **Choosing.** A cause that's offered explains a loose end, and keeps all the earlier choices. The
-  fact's other causes are listed as ruled out. Just the chosen causes happen, once each.
+- **Every tale is part of a whole night,** which has one mishap as its only loose end. In both, every
+  cause comes before its effects, and no chain of causes leads back to where it began. Whatever an
+  event needs is either yet to be explained, or still where the earlier events left it. No fact is
+  brought about twice.
+- **Choosing.** A cause of a loose end is offered exactly when some whole night has it, along with
+  all the earlier choices. The fact's other causes are listed as ruled out. Just the chosen causes
+  happen, once each.
 - **No dead ends.** Every unexplained fact has a cause on offer. A tale counts as finished exactly
   when none is left, and one mishap is then its only loose end.
+- **Each number is exact.** No finished tale that has your choices and begins with that mishap has
+  fewer causes, and there's none at all if it's out of reach. A mishap within reach has a hint for
+  every loose end, which is on offer and keeps its number. A tale that's finished that way begins
+  with that mishap, and has just that many causes.
+- **Taking out.** The cause goes, and nothing is added. Any other stays exactly when the morning, or
+  one that stays, needs something that it brings about. What's left, like every tale, can be chosen
+  afresh in the order that it lists, which is how a link is opened.
 - **Playing forward.** A finished tale starts from an ordinary evening and its mishap, and only its
   events change anything. Each one's requirements are met beforehand, and it ends with the three
   facts of the opening picture. At every step, each thing is in exactly one place.
-- **The film.** It has the mishap, then one scene for each event in the checked order, and then a
+- **The film.** It has the mishap, then one scene for each event in the tale's order, and then a
   picture with those three facts. An event's scene has its title, passage and noise. Its first and
   last pictures have just what's true before and after it, apart from Pip, who comes and goes.
 - **The pictures.** No picture has a thing in two places, whether it's the town, a preview, a
@@ -100,16 +104,19 @@ such a night has passed a check. It's proved that no tale can exist without one,
 
 **Where the proofs stop.**
 
-- They're about calls that return. That the search ends, and doesn't panic, is only tested.
-- They end at the lists of offers, scenes and records. No claim says what a view draws from those.
+- They're about calls that return. That the searches end, and don't panic, is only tested.
+- They end at the numbers, and the lists of choices, offers, scenes and records. No claim says what
+  a view draws from those.
 - They share the tables, and the short definitions of "causes" and "loose end", with the code. So
   they can't tell if a passage says that something happens which the table of events leaves out.
 - If two tabs finish a tale within a few milliseconds, the browser may keep only one.
 
 **Only tested.**
 
-- No cause that fits is held back. The proofs promise just one for each fact, so a test makes up
-  nights by playing forward at random, and then tells them backward.
+- That a hint is the first offer to keep its number, and which choice a dead end names. Both are
+  compared with a list of every finished tale there is, as the numbers are too.
+- The order of the address after a cause is taken out, Undo, when a hint's mark goes, and the
+  board's arrows.
 - The table of events is sensible: an event needs to know where a thing is to move it, every cause
   has a part in some night, every tale has a flood, and the palm and the car end where the opening
   picture has them. A thing moves only forward through the table of facts, whose order says what's
@@ -124,14 +131,15 @@ such a night has passed a check. It's proved that no tale can exist without one,
 - No pin hides the middle of another, Tab reaches every tooltip, and the film comes into view when
   it starts or you pick a scene.
 
-Whether each passage and drawing suits its event was checked only by eye.
+Whether each passage and drawing suits its event was checked only by eye. How long a click takes was
+measured by hand, and no screen reader has been tried: the tests read only names, roles and the focus.
 
 ## The code
 
 | In site/src | |
 |-|-|
-| rules/ | The facts, the events, the check (timeline), the search (fit), the tale and playing forward (world) |
-| rules/proofs/ | The lemmas behind a tale's claims |
+| rules/ | The facts, the events, what makes sense (timeline), the searches (fit, shortest), the tale and playing forward (world) |
+| rules/proofs/ | The lemmas behind the claims of the tale and its searches |
 | words/, art/ | How each event is told and drawn |
 | film, chain, link | A tale as scenes, as a diagram and as an address |
 | game, app, views/ | The page's state and its views. Their styles are in site/styles |

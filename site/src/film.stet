@@ -53,7 +53,7 @@ pub fn scenes_of(tale: Tale) -> List<Scene>? {
     }
   }
 
-  // Then each event has one scene, in the checked order.
+  // Then each event has one scene, in the tale's order.
   claim if result is some(scenes) and tale.played_forward() is some(worlds) {
     every i in 0..tale.events.size {
       tells(scenes[i + 1], tale.events[i], worlds[i], worlds[i + 1])

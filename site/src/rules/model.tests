@@ -1,5 +1,5 @@
 // Makes up nights by playing forward, where the page works backward. It shares only the tables with
-// the page, so it finds nights that too strict a search or check would never offer.
+// the page, so it finds nights that too strict a search would never offer.
 import random
 import ./events { Event }
 import ./facts { Fact, morning }
