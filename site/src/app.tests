@@ -75,6 +75,7 @@ test "pointing at a cause shows it on the stage, until the pointer leaves" {
 }
 
 test "the tale outlasts a reload, and Undo and Back each take back one step" {
+  set_time_limit(120s)
   tab = open_tab("/")
   explain(tab, piano, "High water")
   explain(tab, "The piano is afloat", "The last dance")

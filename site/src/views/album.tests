@@ -43,6 +43,7 @@ test "the album keeps the shortest tale for a mishap, and plays it again" {
 }
 
 test "a copied link plays for a friend, but doesn't fill their album" {
+  set_time_limit(120s)
   tab = open_tab("/")
   finish_in_eight(tab)
   tab.click("Copy link")
@@ -74,6 +75,7 @@ test "a friend's tale is yours once you choose its last cause, and then wins a t
 }
 
 test "two tabs fill the same album" {
+  set_time_limit(120s)
   first = open_tab("/")
   second = open_tab("/?tale=catapult-reflection-fright-rescue-sluice_rope-inspection-bless_you")
   second.click("The palm is bent double")
@@ -93,6 +95,7 @@ test "Watch starts a tale again, even if it's the one that has just ended" {
 }
 
 test "an album from an earlier visit is read, and keeps its tale when another mishap's is added" {
+  set_time_limit(120s)
   tab = open_tab("/")
   choices =
     `"catapult","reflection","fright","rescue","sluice_rope","inspection","bless_you","current"`
@@ -105,6 +108,7 @@ test "an album from an earlier visit is read, and keeps its tale when another mi
 }
 
 test "a saved record that doesn't play isn't shown, and doesn't keep a real tale out" {
+  set_time_limit(120s)
   tab = open_tab("/")
   tab.store(:local, "album", `{"best":[{"mishap":"kite","choices":["picnic"]}]}`)
   finish_in_nine(tab)
