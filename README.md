@@ -48,6 +48,24 @@ It's written in Stet, whose pages are experimental. It has been tried only in Ch
   the address after which no finished tale could have it.
 - **A board that's wider than its box** has an arrow at each side that has more.
 
+## Moving a scene
+
+- **"Move earlier" and "Move later"** make the scene that's showing change places with its neighbor,
+  and the film pauses on it. The list, the numbers, the clock and the film follow, and a screen
+  reader is told the new number. No scene is ever added, dropped or repeated.
+- **A scene moves only as far as the tale still makes sense,** since the brief has each event's
+  requirements met beforehand. So it can't pass its own cause or effect, and the kite can't be
+  tangled in the bell before it has carried the lantern. The mishap stays first, and Morning last.
+  A button that can't move the scene is disabled.
+- **Once night has fallen, it stays.** What the mishap sets off is at dusk, unless it's been moved
+  after a scene at night.
+- **A link shows the scenes in the order in which they were left.** The address ends with `&scenes=`
+  and the causes from first to last, unless the order is the usual one. A list that doesn't have
+  each of the tale's causes once, in an order that makes sense, is ignored.
+- **A move is no step for Undo or Back,** and changes neither the board nor the album. Taking a cause
+  out, Undo, Watch and starting over all drop the order. Back returns to an address as it was left,
+  with its order.
+
 ## The album
 
 - **A tale is yours once you choose its last cause,** however you came by the rest, and the newer
