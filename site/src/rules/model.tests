@@ -4,6 +4,7 @@ import random
 import ./events { Event }
 import ./facts { Fact, morning }
 import ./records { fewest_causes, mishaps }
+import ./samples { rolled }
 import ./tale { Tale }
 
 // Lets anything happen that can, until nothing more can.
@@ -59,4 +60,36 @@ test "every cause in the table has a part in some night" {
   }
 
   expect unused == []
+}
+
+// Whether each event finds what it needs, and they end in the morning.
+fn can_happen(night: [Event], mishap: Fact) -> Bool {
+  evening = Fact.all.filter(fact => fact.kind == :ordinary or fact == mishap)
+  var town = Map.of(evening, fact => (fact.thing, fact))
+  for event in night {
+    if event.needs.any(fact => town.get(fact.thing) != fact) { return false }
+    for fact in event.makes { town[fact.thing] = fact }
+  }
+
+  morning.all(fact => town.get(fact.thing) == fact)
+}
+
+test "neighbors change places exactly when the night could still happen, and can change back" (
+  dice: [(u8, u8); 28],
+  moves: [u8; 40],
+) {
+  set_time_limit(120s)
+  var so_far = rolled(dice)
+  mishap = so_far.mishap() else panic("unfinished")
+  for die in moves {
+    at = Int(die) % (so_far.events.size - 1)
+    night = copy so_far.events
+    wanted = night[..at] + [night[at + 1], night[at]] + night[at + 2..]
+    moved = so_far.swapped(at, at + 1)
+    expect moved?.events == if can_happen(wanted, mishap) { wanted } else { none }
+    if moved is some(next) {
+      expect next.swapped(at + 1, at) == so_far
+      so_far = next
+    }
+  }
 }

@@ -314,6 +314,45 @@ pub fn Tale.played_forward(self) -> List<World>? {
   play_forward(@events, try @mishap())
 }
 
+// Returns the same tale with its events in the given order, or none if it can't be told that way.
+pub fn Tale.reordered(self, order: [Event]) -> Tale? {
+  claim (result is not none) == (is_permutation(order, @events) and makes_sense(order))
+  claim if result is some(other) {
+    other.events == order and other.choices == @choices and other.mishap() == @mishap()
+  }
+
+  has_each_once = order.size == @events.size and @events.all(event => order.has(event))
+  if not (has_each_once and makes_sense(order)) { return none }
+  Tale { ..self, events: order }
+}
+
+// Returns the tale once the events at two places have changed over. It's none if either place has
+// no event, or if the night would no longer make sense.
+pub fn Tale.swapped(self, from: Int, to: Int) -> Tale? {
+  spec are_events = 0 <= from < @events.size and 0 <= to < @events.size
+  claim (result is not none) == (are_events and makes_sense(exchanged(@events, from, to)))
+  claim if result is some(other) { other.events == exchanged(@events, from, to) }
+
+  // No event is added, dropped or repeated, and it's still the same tale.
+  claim if result is some(other) {
+    is_permutation(other.events, @events)
+      and other.choices == @choices
+      and other.mishap() == @mishap()
+  }
+
+  if not (0 <= from < @events.size and 0 <= to < @events.size) { return none }
+  var order = copy @events
+  order.swap(from, to)
+  @reordered(order)
+}
+
+spec fn exchanged(events: [Event], from: Int, to: Int) -> [Event] {
+  require 0 <= from < events.size and 0 <= to < events.size
+
+  range_list(0, events.size)
+    .map(at => if at == from { events[to] } else if at == to { events[from] } else { events[at] })
+}
+
 // Makes the choices one after another, and returns none if any of them wouldn't be offered.
 pub fn retell(choices: [Event]) -> Tale? {
   claim if result is some(retold) { retold.choices == choices }

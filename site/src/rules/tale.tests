@@ -151,3 +151,30 @@ test "a cause stays if another still needs it, and then follows that one" {
   expect before.without(:mother).choices == before.choices[..4]
   expect before.without(:floating_gate).unexplained().has(:goat_loose)
 }
+
+test "an event can't pass its cause, whatever uses up what it needs, or either end of the night" {
+  usual = told(samples.nine_causes)
+  expect usual.events == [
+    :lantern, :tangle, :cloudburst, :floating_gate, :reflection, :clean_sweep, :alarm_clock,
+    :mother, :life_raft,
+  ]
+
+  var movable = List<Event>()
+  for at, event in usual.events {
+    if usual.swapped(at, at + 1) is not none { movable.push(event) }
+  }
+
+  expect movable == [:tangle, :clean_sweep, :mother]
+  expect usual.swapped(0, -1) is none and Tale().swapped(0, 0) is none
+}
+
+test "an order has to have each of the tale's events once, and no other" {
+  usual = told(samples.nine_causes)
+  expect usual.reordered(usual.events) == usual
+  expect usual.reordered([]) is none and usual.reordered(usual.events[..8]) is none
+  expect usual.reordered(usual.events + [:life_raft]) is none
+
+  // These two make sense, but aren't this tale.
+  expect usual.reordered(usual.events + [:wet_yeast]) is none
+  expect usual.reordered(usual.events[..6] + [:salute] + usual.events[7..]) is none
+}
