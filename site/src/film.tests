@@ -1,13 +1,14 @@
 import ./art/shot { wound_back }
-import ./rules/samples { rolled, told }
+import ./rules/samples { nine_causes, rearranged, rolled, told }
 
 fn facts_in(picture: Shot) -> List<Fact> { picture.poses.map(pose => pose.fact) }
 
 test "any film draws each thing once, leaves bystanders alone, and ends on the opening picture" (
   dice: [(u8, u8); 28],
+  moves: List<u8>,
 ) {
   set_time_limit(120s)
-  finished = rolled(dice)
+  finished = rearranged(rolled(dice), moves)
   scenes = scenes_of(finished) else panic("unfinished")
   for scene in scenes {
     for beat in Beat.all {
@@ -39,6 +40,26 @@ test "all that the mishap sets off is shown at dusk beside the dry riverbed, bef
   }
 }
 
+test "however its scenes are moved, a film's light never goes back" (
+  dice: [(u8, u8); 28],
+  moves: [u8; 40],
+) {
+  set_time_limit(120s)
+  scenes = scenes_of(rearranged(rolled(dice), moves)) else panic("unfinished")
+  lights = scenes.flat_map(scene => Beat.all.map(beat => Int(scene.shot(beat).light)))
+  expect lights == lights.sorted()
+}
+
+test "the kite is tangled by night, once that comes after the cloudburst" {
+  moved = told(nine_causes).swapped(1, 2) else panic("refused")
+  scenes = scenes_of(moved) else panic("unfinished")
+  expect scenes[1..4].map(scene => "{scene.time} {scene.title}, {scene.during.light.name}") == [
+    "8:01 pm Special delivery, dusk",
+    "8:02 pm The cloudburst, night",
+    "8:03 pm The tangle, night",
+  ]
+}
+
 fn titles_of(choices: [Event]) -> List<Text> {
   (scenes_of(told(choices)) else panic("unfinished")).map(scene => scene.title)
 }
@@ -66,9 +87,12 @@ fn ends_the_mishap(story: Str) -> Bool {
 
 expect Event.all.filter(event => ends_the_mishap(passages.story(event))) == [:picnic, :tangle]
 
-test "once a passage has used up Pip's mishap, no later picture has it" (dice: [(u8, u8); 28]) {
+test "once a passage has used up Pip's mishap, no later picture has it" (
+  dice: [(u8, u8); 28],
+  moves: List<u8>,
+) {
   set_time_limit(120s)
-  scenes = scenes_of(rolled(dice)) else panic("unfinished")
+  scenes = scenes_of(rearranged(rolled(dice), moves)) else panic("unfinished")
   last_use = scenes.find_where(scene => ends_the_mishap(scene.story)) else return
   for scene in scenes[last_use + 1..] {
     for beat in Beat.all {
