@@ -1,5 +1,6 @@
 // A tale is kept in the page's address, so that it can be reloaded, shared, and undone with Back.
 import ./rules/events { Event }
+import ./rules/tale { Tale }
 
 pub fn write(choices: [Event]) -> Text { choices.map(event => event.name).join("-") }
 
@@ -9,6 +10,34 @@ pub fn read(text: Str) -> List<Event>? {
   for name in text.split('-') { choices.push(try Event.from_name(name)) }
   choices
 }
+
+// The usual order is left out of the address.
+pub fn write_scenes(usual: Tale, moved: Tale) -> Text? {
+  claim (result is none) == (moved.events == usual.events)
+
+  if moved.events == usual.events { none } else { write(moved.events) }
+}
+
+// Returns the tale in the order that its address lists, or as it is if that list can't be used.
+pub fn read_scenes(usual: Tale, text: Str?) -> Tale {
+  // Whatever the address says, no scene is added, dropped or repeated.
+  claim is_permutation(result.events, usual.events) and result.choices == usual.choices
+  claim result.mishap() == usual.mishap()
+
+  listed = text else return usual
+  order = read(listed) else return usual
+  usual.reordered(order) else usual
+}
+
+// A friend sees the scenes in the order that they were left in, whichever that is.
+pub proof fn keeps_the_order(usual: Tale, moved: Tale) {
+  require is_permutation(moved.events, usual.events)
+  claim read_scenes(usual, write_scenes(usual, moved)).events == moved.events
+
+  reads_back(moved.events)
+}
+
+pub proof fn reads_back(events: [Event]) { claim read(write(events)) == events }
 
 expect write([:life_raft, :speech]) == "life_raft-speech"
 expect read("life_raft-kraken") is none
