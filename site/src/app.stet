@@ -15,7 +15,7 @@ import ./views/stage { Stage }
 claim never uses Storage.set except [game.choose]
 
 view Page() {
-  live scenes = scenes_of(game.current)
+  live scenes = scenes_of(game.screened)
 
   <main class="light book">
     <SharedScenery/>

@@ -13,6 +13,9 @@ live linked_tale = tale_in(router.query("tale") else "")
 pub live is_link_broken = @linked_tale is none
 pub live current = @linked_tale else Tale()
 
+// Only the film follows the order of the scenes. The board and the album go by `current`.
+pub live screened = link.read_scenes(@current, router.query("scenes"))
+
 live album = storage.slot("album", Records(), from_text: records.read)
 pub live best = @album.value
 

@@ -12,6 +12,8 @@ pub fn take_out(tab: BrowserTab, cause: Str) {
   tab.click("Take it out")
 }
 
+pub fn subtitle(tab: BrowserTab) -> Text { tab.texts(css(".subtitles strong")).join("") }
+
 pub fn explain(tab: BrowserTab, fact: Str, cause: Str) {
   tab.click(fact)
   tab.click(cause)

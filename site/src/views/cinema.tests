@@ -1,9 +1,7 @@
 import test_tabs { BrowserTab, css, open_tab, wait }
-import ../steps { explain, kite_tale, listed, oddities }
+import ../steps { explain, kite_tale, listed, oddities, subtitle }
 
 with test_tabs
-
-fn subtitle(tab: BrowserTab) -> Text { tab.texts(css(".subtitles strong")).join("") }
 
 test "once one mishap is left, the whole tale plays forward to the opening picture" {
   set_time_limit(120s)
