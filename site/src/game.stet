@@ -107,3 +107,18 @@ pub fn undo() {
   var choices = copy @current.choices
   if @history.undo(edit choices) or choices.pop() is not none { show(choices) }
 }
+
+// The film's scenes are counted from 0, which is the mishap's and has no event.
+fn with_scene_moved(from: Int, to: Int) -> Tale? { @screened.swapped(from - 1, to - 1) }
+
+pub fn can_move_scene(from: Int, to: Int) -> Bool { with_scene_moved(from, to) is not none }
+
+// This is no step for Undo or Back, and the film keeps its place.
+pub fn move_scene(from: Int, to: Int) {
+  moved = with_scene_moved(from, to) else panic("a button that can't move its scene is disabled")
+  choices = link.write(@current.choices)
+  match link.write_scenes(@current, moved) {
+    some(scenes) => router.replace("?tale={choices}&scenes={scenes}")
+    none => router.replace("?tale={choices}")
+  }
+}

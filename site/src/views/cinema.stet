@@ -2,12 +2,14 @@
 import icons { Icon }
 import ../art/picture { Picture }
 import ../film { Beat, Scene }
+import ../game
 
 // The children go above the list of scenes.
 pub view Cinema(scenes: [Scene], children: view()) {
   var index = 0
   var beat = Beat.before
   var is_playing = true
+  var last_move = ""
   live is_last = @index == scenes.size - 1
   live is_over = @is_last and @beat != :before
 
@@ -21,9 +23,22 @@ pub view Cinema(scenes: [Scene], children: view()) {
     if @is_over { @is_playing = false }
   }
 
+  fn pause_on(wanted: Int) { (@index, @beat, @is_playing) = (wanted, Beat.during, false) }
+
   fn turn_to(wanted: Int) {
-    if 0 <= wanted < scenes.size { (@index, @beat, @is_playing) = (wanted, Beat.during, false) }
+    if 0 <= wanted < scenes.size { pause_on(wanted) }
     bring_into_view()
+  }
+
+  // This doesn't scroll to the film, so that the button is still there for the next press.
+  fn move_by(step: Int) {
+    wanted = @index + step
+    @last_move = "“{scenes[@index].title}” is now scene {wanted + 1}."
+    game.move_scene(@index, wanted)
+    pause_on(wanted)
+
+    // A disabled button loses the focus. On the other button, one press too many would undo a move.
+    if not game.can_move_scene(wanted, wanted + step) { Window.focus("moves") }
   }
 
   fn play_or_pause() {
@@ -76,12 +91,33 @@ pub view Cinema(scenes: [Scene], children: view()) {
   </div>
   <section class="panel" aria-labelledby="panel-heading">
     children()
+    <Moves current={@index} on.move={move_by(value)}/>
+    <p class="sr-only" role="status">{@last_move}</p>
     <SceneList scenes={scenes} current={@index} on.select={turn_to(value)}/>
   </section>
 }
 
 // In a small window, the panel is a long way below the film.
 fn bring_into_view() { Window.scroll_into_view("film") }
+
+view Moves(current: Int, on.move: Int) {
+  <div
+    class="row moves"
+    id="moves"
+    role="group"
+    aria-label="Move this scene"
+    aria-describedby="moves-note"
+    tabindex="-1"
+  >
+    <button disabled={not game.can_move_scene(current, current - 1)} on.click={on.move(-1)}>
+      <Icon name={icons.arrow_left}/>"Move earlier"
+    </button>
+    <button disabled={not game.can_move_scene(current, current + 1)} on.click={on.move(1)}>
+      "Move later"<Icon name={icons.arrow_right}/>
+    </button>
+    <small id="moves-note">"A scene can move as far as the tale still makes sense."</small>
+  </div>
+}
 
 view SceneList(scenes: [Scene], current: Int, on.select: Int) {
   <ol class="scenes">
