@@ -2,12 +2,32 @@
 import ./rules/events { Event }
 import ./rules/tale { Tale }
 
+part proofs/link
+
 pub fn write(choices: [Event]) -> Text { choices.map(event => event.name).join("-") }
 
 pub fn read(text: Str) -> List<Event>? {
+  claim if text.is_empty() { result is some(events) and events.is_empty() }
+  claim every events: List<Event> {
+    if not text.is_empty() and is_list_of(text, events) { result == events }
+  }
+
   var choices = List<Event>()
   if text.is_empty() { return choices }
-  for name in text.split('-') { choices.push(try Event.from_name(name)) }
+  for at, name in text.split('-').list() {
+    invariant every events: List<Event> {
+      if is_list_of(text, events) { choices == events[..at] }
+    }
+
+    prove every event: Event {
+      if name == event.name { Event.from_name(name) == event }
+    } by {
+      has_a_plain_name(event)
+    }
+
+    choices.push(try Event.from_name(name))
+  }
+
   choices
 }
 
@@ -37,7 +57,11 @@ pub proof fn keeps_the_order(usual: Tale, moved: Tale) {
   reads_back(moved.events)
 }
 
-pub proof fn reads_back(events: [Event]) { claim read(write(events)) == events }
+pub proof fn reads_back(events: [Event]) {
+  claim read(write(events)) == events
+
+  if events.size > 0 { is_written_as_a_list(events) }
+}
 
 expect write([:life_raft, :speech]) == "life_raft-speech"
 expect read("life_raft-kraken") is none

@@ -321,8 +321,11 @@ pub fn Tale.reordered(self, order: [Event]) -> Tale? {
     other.events == order and other.choices == @choices and other.mishap() == @mishap()
   }
 
+  proof same_in_any_order(@events, order)
   has_each_once = order.size == @events.size and @events.all(event => order.has(event))
   if not (has_each_once and makes_sense(order)) { return none }
+  proof happen_once(order)
+  proof is_rearranged(@events, order)
   Tale { ..self, events: order }
 }
 
@@ -330,8 +333,8 @@ pub fn Tale.reordered(self, order: [Event]) -> Tale? {
 // no event, or if the night would no longer make sense.
 pub fn Tale.swapped(self, from: Int, to: Int) -> Tale? {
   spec are_events = 0 <= from < @events.size and 0 <= to < @events.size
-  claim (result is not none) == (are_events and makes_sense(exchanged(@events, from, to)))
-  claim if result is some(other) { other.events == exchanged(@events, from, to) }
+  claim (result is not none) == (are_events and makes_sense(@events.swapped(from, to)))
+  claim if result is some(other) { other.events == @events.swapped(from, to) }
 
   // No event is added, dropped or repeated, and it's still the same tale.
   claim if result is some(other) {
@@ -344,13 +347,6 @@ pub fn Tale.swapped(self, from: Int, to: Int) -> Tale? {
   var order = copy @events
   order.swap(from, to)
   @reordered(order)
-}
-
-spec fn exchanged(events: [Event], from: Int, to: Int) -> [Event] {
-  require 0 <= from < events.size and 0 <= to < events.size
-
-  range_list(0, events.size)
-    .map(at => if at == from { events[to] } else if at == to { events[from] } else { events[at] })
 }
 
 // Makes the choices one after another, and returns none if any of them wouldn't be offered.
