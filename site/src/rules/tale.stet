@@ -324,7 +324,6 @@ pub fn Tale.reordered(self, order: [Event]) -> Tale? {
   proof same_in_any_order(@events, order)
   has_each_once = order.size == @events.size and @events.all(event => order.has(event))
   if not (has_each_once and makes_sense(order)) { return none }
-  proof happen_once(order)
   proof is_rearranged(@events, order)
   Tale { ..self, events: order }
 }

@@ -175,20 +175,6 @@ proof fn is_rearranged(events: [Event], order: [Event]) {
   claim is_permutation(order, events)
 
   pigeonhole(events, event => event, order)
-  prove every event in order + events { order.count_of(event) == events.count_of(event) } by {
-    is_counted_once(order, event)
-    is_counted_once(events, event)
-  }
-}
-
-proof fn is_counted_once(events: [Event], event: Event) {
-  require events.all_distinct(other => other)
-  claim events.count_of(event) == Int(events.has(event))
-
-  if events.size > 0 {
-    is_counted_once(events[..events.size - 1], event)
-    count_of_last(events, event)
-  }
 }
 
 // What's loose depends on which events there are, and not on their order.
@@ -197,13 +183,5 @@ proof fn same_in_any_order(events: [Event], order: [Event]) {
     order.size == events.size
       and (every event: Event { order.has(event) == events.has(event) })
       and every fact: Fact { is_loose(order, fact) == is_loose(events, fact) }
-  }
-
-  if is_permutation(order, events) {
-    permutation_size(order, events)
-    permutation_has_same_items(order, events)
-    prove every event: Event { order.has(event) == events.has(event) }
-    prove every fact: Fact { is_needed(order, fact) == is_needed(events, fact) }
-    prove every fact: Fact { is_explained(order, fact) == is_explained(events, fact) }
   }
 }
