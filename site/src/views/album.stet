@@ -1,6 +1,7 @@
 // How a finished tale measures up, and the album of the player's best.
 import browser
 import icons { Icon }
+import router
 import widgets/dialog
 import widgets/toasts
 import ../art/picture { Picture }
@@ -22,7 +23,8 @@ pub view Verdict() {
 action copy_link() {
   skip if running
 
-  if await Clipboard.write(window.location.href) {
+  // After many quick moves, the address bar is a moment behind the router.
+  if await Clipboard.write(window.origin + router.url) {
     toasts.show("Copied. The link plays this tale.", kind: :success)
   } else {
     toasts.show(
