@@ -56,7 +56,8 @@ It's written in Stet, whose pages are experimental. It has been tried only in Ch
 - **A scene moves only as far as the tale still makes sense,** since the brief has each event's
   requirements met beforehand. So it can't pass its own cause or effect, and the kite can't be
   tangled in the bell before it has carried the lantern. The mishap stays first, and Morning last.
-  A button that can't move the scene is disabled.
+  A button that can't move the scene is disabled, and if a press disables it, the focus goes to the
+  pair of buttons.
 - **Once night has fallen, it stays.** What the mishap sets off is at dusk, unless it's been moved
   after a scene at night.
 - **A link shows the scenes in the order in which they were left.** The address ends with `&scenes=`
@@ -111,6 +112,12 @@ It's written in Stet, whose pages are experimental. It has been tried only in Ch
 - **The film.** It has the mishap, then one scene for each event in the tale's order, and then a
   picture with those three facts. An event's scene has its title, passage and noise. Its first and
   last pictures have just what's true before and after it, apart from Pip, who comes and goes.
+- **Moving a scene.** Two events change places exactly when the night still makes sense that way, and
+  the rest stay put. None is added, dropped or repeated, and the choices and the mishap are the same.
+  All that's proved of playing forward and of the film holds in the new order too.
+- **The order in a link.** The list that's written for any such order is read back as that order, and
+  none is written just when it's the usual one. Whatever list a link has, the tale keeps each of its
+  events once, in an order that makes sense. Getting the list into the address and out is only tested.
 - **The pictures.** No picture has a thing in two places, whether it's the town, a preview, a
   thumbnail or the film. Each unexplained fact is either in the town or among those to be framed, and
   never both, and its frame's picture has it. Which of the two it gets is only tested.
@@ -135,6 +142,9 @@ It's written in Stet, whose pages are experimental. It has been tried only in Ch
   compared with a list of every finished tale there is, as the numbers are too.
 - The order of the address after a cause is taken out, Undo, when a hint's mark goes, and the
   board's arrows.
+- That the two buttons move the scene that's showing by one place, what a screen reader is told,
+  that a move leaves the board, the album, Undo and Back alone, and what drops the order. Which moves
+  are allowed is also compared with playing the night out.
 - The table of events is sensible: an event needs to know where a thing is to move it, every cause
   has a part in some night, every tale has a flood, and the palm and the car end where the opening
   picture has them. A thing moves only forward through the table of facts, whose order says what's
@@ -149,15 +159,34 @@ It's written in Stet, whose pages are experimental. It has been tried only in Ch
 - No pin hides the middle of another, Tab reaches every tooltip, and the film comes into view when
   it starts or you pick a scene.
 
-Whether each passage and drawing suits its event was checked only by eye. How long a click takes was
-measured by hand, and no screen reader has been tried: the tests read only names, roles and the focus.
+Whether each passage and drawing suits its event was checked only by eye. That "Copy link" is right
+after dozens of quick moves, while the address bar is a moment behind, was checked only by hand. No
+screen reader has been tried: the tests read only names, roles and the focus.
+
+## How long a click takes
+
+These were measured by hand, in headless Chromium on a server with four cores, and not on a laptop.
+Each is the time from the click to the next frame, at 1280 by 800, over 8 to 24 clicks.
+
+| Median, and slowest | A tale of 9 causes | The longest, of 16 |
+|-|-|-|
+| Moving a scene | 40 ms, 55 ms | 61 ms, 89 ms |
+| Showing a scene | 28 ms, 44 ms | 57 ms, 122 ms |
+| Finishing the tale, by a choice or Undo | 82 ms, 114 ms | 149 ms, 170 ms |
+| Asking to take a cause out | 87 ms, 114 ms | 133 ms, 155 ms |
+| Leaving the tale, by a take-out or Undo | 78 ms, 115 ms | 131 ms, 177 ms |
+
+An earlier and wider run, before scenes could be moved, was slower. Picks, hints and choices in every
+tale of up to two causes took at most 140 ms. Clicks that open or leave a finished tale of 14 to 16
+causes took about 150 to 300 ms, and about 430 ms at worst. So a few pass a quarter of a second,
+which is accepted. That time goes on styling the thumbnails, and not on the searches.
 
 ## The code
 
 | In site/src | |
 |-|-|
 | rules/ | The facts, the events, what makes sense (timeline), the searches (fit, shortest), the tale and playing forward (world) |
-| rules/proofs/ | The lemmas behind the claims of the tale and its searches |
+| rules/proofs/, proofs/ | The lemmas behind the claims of the tale, its searches and its link |
 | words/, art/ | How each event is told and drawn |
 | film, chain, link | A tale as scenes, as a diagram and as an address |
 | game, app, views/ | The page's state and its views. Their styles are in site/styles |
@@ -167,4 +196,5 @@ changing what one needs or makes, can spoil people's links and drop tales from t
 
 The page uses Stet's look, icons, dialog, toasts, tooltips and extra/undo. It leaves out
 extra/zoomable, since the story moves the camera and the diagram needs only to scroll. Loose ends
-aren't widgets/tabs, since most of the time none is selected.
+aren't widgets/tabs, since most of the time none is selected. The scenes aren't extra/sortable, since
+they move by two buttons and not by dragging, and it would let one be dropped where it can't go.
