@@ -88,53 +88,60 @@ It's written in Stet, whose pages are experimental. It has been tried only in Ch
 
 ## The rules, and how they're kept
 
-**Proved.**
+**Proved.** A *whole night* is a list of events that has one mishap as its only loose end, and makes
+sense. A list *makes sense* when every cause comes before its effects, no fact is brought about twice,
+and whatever an event needs is either yet to be explained or still where earlier events left it.
 
-- **Every tale is part of a whole night,** which has one mishap as its only loose end. In both, every
-  cause comes before its effects, and no chain of causes leads back to where it began. Whatever an
-  event needs is either yet to be explained, or still where the earlier events left it. No fact is
-  brought about twice.
+- **Every tale makes sense, and is part of a whole night.** No chain of causes leads back to where it
+  began.
 - **Choosing.** A cause of a loose end is offered exactly when some whole night has it, along with
-  all the earlier choices. The fact's other causes are listed as ruled out. Just the chosen causes
-  happen, once each.
+  all the earlier choices. The fact's other causes are listed as ruled out. Only the chosen causes
+  happen, and each happens once.
 - **No dead ends.** Every unexplained fact has a cause on offer. A tale counts as finished exactly
-  when none is left, and one mishap is then its only loose end.
-- **Each number is exact.** No finished tale that has your choices and begins with that mishap has
-  fewer causes, and there's none at all if it's out of reach. A mishap within reach has a hint for
-  every loose end, which is on offer and keeps its number. A tale that's finished that way begins
-  with that mishap, and has just that many causes.
-- **Taking out.** The cause goes, and nothing is added. Any other stays exactly when the morning, or
-  one that stays, needs something that it brings about. What's left, like every tale, can be chosen
-  afresh in the order that it lists, which is how a link is opened.
+  when no such fact is left, and one mishap is then its only loose end.
+- **"Best still possible" is exact.** No finished tale that has your choices and begins with that
+  mishap has fewer causes, and there's none at all if it's out of reach. A mishap within reach has a
+  hint for every unexplained fact. Following its hints finishes the tale with that mishap, in just
+  that many causes.
+- **Taking out.** The cause goes, and nothing is added. Another cause stays exactly when it brings
+  about something that's needed by the morning, or by a cause that stays.
+- **Every tale can be opened again,** by choosing its causes in the order that its link lists them.
 - **Playing forward.** A finished tale starts from an ordinary evening and its mishap, and only its
   events change anything. Each one's requirements are met beforehand, and it ends with the three
   facts of the opening picture. At every step, each thing is in exactly one place.
-- **The film.** It has the mishap, then one scene for each event in the tale's order, and then a
-  picture with those three facts. An event's scene has its title, passage and noise. Its first and
-  last pictures have just what's true before and after it, apart from Pip, who comes and goes.
-- **Moving a scene.** Two events change places exactly when the night still makes sense that way, and
-  the rest stay put. None is added, dropped or repeated, and the choices and the mishap are the same.
-  All that's proved of playing forward and of the film holds in the new order too.
-- **The order in a link.** The list that's written for any such order is read back as that order, and
-  none is written just when it's the usual one. Whatever list a link has, the tale keeps each of its
-  events once, in an order that makes sense. Getting the list into the address and out is only tested.
+- **The film** has the mishap, then one scene for each event in the tale's order, and then a picture
+  with those three facts. An event's scene has its title, passage and noise. The scene opens on just
+  what's true before the event, and closes on just what's true after it, apart from Pip, who comes
+  and goes.
+- **Moving a scene.** Two events can change places exactly when the night still makes sense that way,
+  and the rest stay put. None is added, dropped or repeated, and the choices and the mishap are the
+  same. All that's proved of playing forward and of the film holds in the new order too.
+- **The order in a link.** Any order that you can move the scenes into is written as a list that
+  reads back as that order. Only the usual order gets no list. Whatever list a link has, the tale
+  keeps each of its events once, in an order that makes sense.
 - **The pictures.** No picture has a thing in two places, whether it's the town, a preview, a
-  thumbnail or the film. Each unexplained fact is either in the town or among those to be framed, and
-  never both, and its frame's picture has it. Which of the two it gets is only tested.
-- **The album.** Entering a tale never loses a mishap's best, or replaces it with a longer one. A
+  thumbnail or the film. Each unexplained fact is shown in the town or in a frame, and never in both.
+  Which of the two it gets is only tested.
+- **Entering a tale in the album** never loses a mishap's best, or replaces it with a longer one. A
   finished tale is kept unless its mishap has a shorter one, so the newer wins a tie. Other mishaps
   keep theirs, and an unfinished tale changes nothing. Only choosing a cause can save the album.
-  Reading a saved album keeps each record that plays as a finished tale of its mishap, and no other,
-  even if some entries can't be read. That any JSON at all counts as an entry is only tested.
+  That the page then saves the new tale along with your earlier ones is only tested.
+- **Reading a saved album** keeps the records that pass a check and no others, even if some entries
+  can't be read. The check itself is only tested: it should pass just the finished tales of the
+  record's mishap. So is the rule that an entry may be any JSON at all.
 
 **Where the proofs stop.**
 
-- They're about calls that return. That the searches end, and don't panic, is only tested.
-- They end at the numbers, and the lists of choices, offers, scenes and records. No claim says what
-  a view draws from those.
+- They cover the answers that the rules give. That the searches always end with an answer, and don't
+  crash, is only tested.
+- They end at the numbers, and the lists of choices, offers, scenes, records and figures in a picture.
+  What the page draws from those, what its buttons do, and what goes into the address and comes out
+  of it are only tested.
 - They share the tables, and the short definitions of "causes" and "loose end", with the code. So
   they can't tell if a passage says that something happens which the table of events leaves out.
 - If two tabs finish a tale within a few milliseconds, the browser may keep only one.
+- After some 50 moves in a few seconds, the address bar is about half a second behind. A reload or
+  Back in that time loses the last move.
 
 **Only tested.**
 
@@ -145,6 +152,7 @@ It's written in Stet, whose pages are experimental. It has been tried only in Ch
 - That the two buttons move the scene that's showing by one place, what a screen reader is told,
   that a move leaves the board, the album, Undo and Back alone, and what drops the order. Which moves
   are allowed is also compared with playing the night out.
+- That a link whose list can't be used plays in the usual order.
 - The table of events is sensible: an event needs to know where a thing is to move it, every cause
   has a part in some night, every tale has a flood, and the palm and the car end where the opening
   picture has them. A thing moves only forward through the table of facts, whose order says what's
@@ -152,8 +160,7 @@ It's written in Stet, whose pages are experimental. It has been tried only in Ch
 - 8 causes is the fewest, and each mishap has such a tale. The test tries every tale up to that length.
 - The rest of the film: the middle picture of each scene, the light and the clock, and that the last
   is the very picture that the page opens on.
-- The reasons for ruling a cause out, the links, that the page enters each tale that you finish in
-  the saved album, and what the page shows.
+- The reasons for ruling a cause out.
 - The frames: that they hold just the later facts, going by the tale played forward, that each
   unexplained fact has one pin which picks it, that they hide nothing, and that a preview shifts nothing.
 - No pin hides the middle of another, Tab reaches every tooltip, and the film comes into view when
