@@ -1,11 +1,18 @@
 // Steps and questions that the page tests share.
-import test_tabs { BrowserTab, css }
+import test_tabs { BrowserTab, css, open_blank_tab }
 import ./rules/facts { Fact }
 
 pub const kite_tale =
   "/?tale=life_raft-mother-cloudburst-lantern-clean_sweep-floating_gate-reflection-salute"
 
 pub const nine = "/?tale=life_raft-clean_sweep-reflection-floating_gate-mother-alarm_clock-cloudburst-lantern-tangle"
+
+pub fn open_sized(address: Str, width: Int, height: Int) -> BrowserTab {
+  tab = open_blank_tab()
+  tab.resize(width, height)
+  tab.visit(address)
+  tab
+}
 
 pub fn take_out(tab: BrowserTab, cause: Str) {
   tab.click("Take out: {cause}")

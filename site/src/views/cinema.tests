@@ -1,5 +1,5 @@
 import test_tabs { BrowserTab, css, open_tab, wait }
-import ../steps { explain, kite_tale, listed, oddities, subtitle }
+import ../steps { explain, kite_tale, listed, nine, oddities, open_sized, subtitle, take_out }
 
 with test_tabs
 
@@ -124,4 +124,52 @@ test "the whole film is in view whenever it's asked for, whatever the window's s
   tab.click("Album 1/4")
   tab.click("Watch: Pip lets go of a kite")
   expect is_film_in_window(tab, height)
+}
+
+fn scroll_to_foot(tab: BrowserTab) { tab.scroll_by(css("html"), 0.0, 5000.0) }
+
+// It waits first, so that a film which is shown and then scrolled away again doesn't count.
+fn starts_in_view(tab: BrowserTab, window_height: Int) -> Bool {
+  wait(0.5s)
+  subtitle(tab) == "8:00 pm Pip lets go of a kite"
+    and tab.is_visible("Pause")
+    and is_film_in_window(tab, window_height)
+}
+
+test "Back to a finished tale starts its film in view" {
+  set_time_limit(120s)
+  (width, height) = each((768, 1024), (820, 1180), (844, 390), (1366, 650))
+  tab = open_sized(nine, width, height)
+  scroll_to_foot(tab)
+  take_out(tab, "The alarm clock")
+  tab.back()
+  expect tab.address() == nine and starts_in_view(tab, height)
+}
+
+test "Forward to a finished tale starts its film in view" {
+  set_time_limit(120s)
+  tab = open_sized(nine, 768, 1024)
+  take_out(tab, "The alarm clock")
+  tab.click("Undo")
+  scroll_to_foot(tab)
+  tab.back()
+  scroll_to_foot(tab)
+  tab.forward()
+  expect starts_in_view(tab, 1024)
+}
+
+test "a reload starts the film in view, and it can then be scrolled away for good" {
+  set_time_limit(120s)
+  tab = open_sized(nine, 768, 1024)
+  tab.click("Scene 8: The alarm clock")
+  tab.click("Move earlier")
+  scroll_to_foot(tab)
+  tab.reload()
+  expect starts_in_view(tab, 1024) and tab.is_visible("Scene 7: The alarm clock")
+  scroll_to_foot(tab)
+  at_foot = tab.bounding_box(css(".board"))
+  expect not is_film_in_window(tab, 1024)
+  wait(14s)
+  expect tab.texts(css(".scene[aria-current] span")) == ["The tangle"]
+  expect tab.bounding_box(css(".board")) == at_foot
 }
