@@ -173,3 +173,79 @@ test "a reload starts the film in view, and it can then be scrolled away for goo
   expect tab.texts(css(".scene[aria-current] span")) == ["The tangle"]
   expect tab.bounding_box(css(".board")) == at_foot
 }
+
+type Start =
+  | link
+  | reload
+  | reload_in_a_shorter_page
+  | back
+  | forward
+  | forward_to_the_same_tale
+  | undo
+  | last_choice
+  | watch
+  | play
+  | replay
+
+// A key works on a button that has been scrolled away, where a click would scroll back to it first.
+fn press_from_foot(tab: BrowserTab, button: Str) {
+  tab.focus(button)
+  scroll_to_foot(tab)
+  tab.press("enter")
+}
+
+test "however the film is started, it's in view, and then lets the page be scrolled away" {
+  set_time_limit(5m)
+  (start, (width, height)) = (each(Start.all), each((768, 1024), (844, 390)))
+  tab = open_sized(nine.replace("-tangle", ""), width, height)
+  tab.click("The bell is ringing")
+  press_from_foot(tab, "The tangle")
+  if start != :last_choice { scroll_to_foot(tab) }
+  match start {
+    :last_choice => {}
+    :link => tab.visit(kite_tale)
+    :reload => tab.reload()
+    :reload_in_a_shorter_page => {
+      tab.resize(width - 60, height)
+      tab.reload()
+    }
+    :back => {
+      press_from_foot(tab, "Start over")
+      tab.back()
+    }
+    :forward => {
+      tab.back()
+      tab.forward()
+    }
+    :forward_to_the_same_tale => {
+      tab.click("Scene 8: The alarm clock")
+      tab.click("Move earlier")
+      tab.click("Album 1/4")
+      tab.click("Watch: Pip lets go of a kite")
+      scroll_to_foot(tab)
+      tab.back()
+      tab.forward()
+    }
+    :undo => {
+      take_out(tab, "The alarm clock")
+      press_from_foot(tab, "Undo")
+    }
+    :watch => {
+      press_from_foot(tab, "Album 1/4")
+      tab.click("Watch: Pip lets go of a kite")
+    }
+    :play => {
+      tab.click("Pause")
+      press_from_foot(tab, "Play")
+    }
+    :replay => {
+      tab.click("Scene 11: Morning")
+      press_from_foot(tab, "Replay")
+    }
+  }
+
+  expect starts_in_view(tab, height)
+  scroll_to_foot(tab)
+  wait(1s)
+  expect not is_film_in_window(tab, height)
+}
