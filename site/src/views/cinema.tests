@@ -177,8 +177,8 @@ test "a reload starts the film in view, and it can then be scrolled away for goo
 type Start =
   | link
   | reload
-  | reload_in_a_shorter_page
   | back
+  | back_to_a_shorter_page
   | forward
   | forward_to_the_same_tale
   | undo
@@ -205,12 +205,13 @@ test "however the film is started, it's in view, and then lets the page be scrol
     :last_choice => {}
     :link => tab.visit(kite_tale)
     :reload => tab.reload()
-    :reload_in_a_shorter_page => {
-      tab.resize(width - 60, height)
-      tab.reload()
-    }
     :back => {
       press_from_foot(tab, "Start over")
+      tab.back()
+    }
+    :back_to_a_shorter_page => {
+      press_from_foot(tab, "Start over")
+      tab.resize(width - 60, height)
       tab.back()
     }
     :forward => {
