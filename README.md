@@ -67,6 +67,12 @@ It's written in Stet, whose pages are experimental. It has been tried only in Ch
   out, Undo, Watch and starting over all drop the order. Back returns to an address as it was left,
   with its order.
 
+## What's in view
+
+- **When the film starts, its picture and Pause are in view,** however the tale was opened, and after
+  Play and Replay too. Back and Forward also bring back a film that's still playing. If you then
+  scroll away, the page stays where you put it.
+
 ## The album
 
 - **A tale is yours once you choose its last cause,** however you came by the rest, and the newer

@@ -46,8 +46,6 @@ pub view Cinema(scenes: [Scene], children: view()) {
     @is_playing = not @is_playing
   }
 
-  task appear { bring_into_view() }
-
   task play {
     run while @is_playing
 
@@ -59,6 +57,7 @@ pub view Cinema(scenes: [Scene], children: view()) {
 
   scene = scenes[@index]
 
+  if @is_playing { <StartInView/> }
   <div class="stage cinema" id="film">
     <Picture shot={scene.shot(@beat)} role="img" aria-label={scene.title}/>
     <div class="subtitles">
@@ -99,6 +98,25 @@ pub view Cinema(scenes: [Scene], children: view()) {
 
 // In a small window, the panel is a long way below the film.
 fn bring_into_view() { Window.scroll_into_view("film") }
+
+// After Back, Forward or a reload, the router scrolls to where the page was left, and keeps trying
+// if the page is now too short. So it's given room to get there, and then the film has its turn,
+// before either is seen.
+view StartInView() {
+  var is_routers_turn = true
+
+  task take_turns {
+    loop {
+      _ = await Window.next_frame()
+      @is_routers_turn = false
+      bring_into_view()
+      await Window.wait_for(["popstate", "pageshow"])
+      @is_routers_turn = true
+    }
+  }
+
+  if @is_routers_turn { <div class="room-to-scroll"></div> }
+}
 
 view Moves(current: Int, on.move: Int) {
   <div
