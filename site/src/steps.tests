@@ -7,6 +7,8 @@ pub const kite_tale =
 
 pub const nine = "/?tale=life_raft-clean_sweep-reflection-floating_gate-mother-alarm_clock-cloudburst-lantern-tangle"
 
+pub const longest = "/?tale=catapult-anthem-speech-sting-captive_audience-standoff-wrong_time-tow_rope-launch-brick-alarm_clock-cloudburst-bullseye-own_goal-bunting-unattended"
+
 pub fn open_sized(address: Str, width: Int, height: Int) -> BrowserTab {
   tab = open_blank_tab()
   tab.resize(width, height)
