@@ -1,6 +1,6 @@
 // A button that's reached by keyboard can be seen.
 import test_tabs { BoundingBox, BrowserTab, css, wait }
-import ./steps { nine, open_sized }
+import ./steps { longest, nine, open_sized }
 
 with test_tabs
 
@@ -15,24 +15,18 @@ fn is_within(inner: BoundingBox, outer: BoundingBox) -> Bool {
     and inner.y + inner.height <= outer.y + outer.height + 0.5
 }
 
-// What cuts off or covers some of the button that has the focus.
-fn in_the_way(tab: BrowserTab, width: Int, height: Int) -> List<Text> {
+// Whether nothing cuts off or covers any of the button that has the focus.
+fn is_in_view(tab: BrowserTab, width: Int, height: Int) -> Bool {
   wait(50ms)
-  button = tab.bounding_box(focused)
+
+  // The boxes that scroll it come first, and the button is last.
+  boxes = tab.bounding_boxes(css(":is(.cork, .panel):focus-within, :focus"))
+  button = boxes[boxes.size - 1]
   window = BoundingBox { x: 0.0, y: 0.0, width: F64(width), height: F64(height) }
-  var found: List<Text> = if is_within(button, window) { [] } else { ["the window's edge"] }
-  for box in [".cork", ".panel"] {
-    is_in_box = tab.count(css("{box} :focus")) > 0
-    if is_in_box and not is_within(button, tab.bounding_box(css(box))) { found.push(box) }
-  }
-
-  for cover in [".more"] {
-    others = css("{cover}:not(:focus-within)")
-    is_covered = tab.count(others) > 0 and tab.bounding_boxes(others).any(it => it.overlaps(button))
-    if is_covered { found.push(cover) }
-  }
-
-  found
+  covers = css(".more:not(:focus-within)")
+  is_within(button, window)
+    and boxes.all(box => is_within(button, box))
+    and (tab.count(covers) == 0 or not tab.bounding_boxes(covers).any(it => it.overlaps(button)))
 }
 
 fn press_until(tab: BrowserTab, key: Str, target: Str) {
@@ -53,5 +47,51 @@ test "a card that's reached by Tab is clear of the board's arrows" {
   tab = open_sized(tale, 390, 844)
   tab.focus("The chain of causes")
   press_until(tab, "tab", card)
-  expect in_the_way(tab, 390, 844) == []
+  expect is_in_view(tab, 390, 844)
+}
+
+// Tabs to the board's last card and back, and names each one that wasn't wholly in view.
+fn hidden_on_the_way(tab: BrowserTab, width: Int, height: Int) -> List<Text> {
+  var hidden = List<Text>(), seen = Set<Text>()
+  tab.focus("The chain of causes")
+  cards = tab.count(css(".knot button"))
+  for (key, presses) in [("tab", cards), ("shift+tab", cards - 1)] {
+    for _ in 0..presses {
+      tab.press(key)
+      name = tab.name_of(focused)
+      seen.add(name)
+      if not is_in_view(tab, width, height) { hidden.push("{key} to {name}") }
+    }
+  }
+
+  expect seen.size == cards
+  hidden
+}
+
+test "every card is wholly in view when it's reached, from either side" {
+  set_time_limit(5m)
+  (width, height) = each((390, 664), (320, 568), (844, 390), (1366, 650))
+  tab = open_sized(each(longest, framed), width, height)
+  if tab.count(css(".cinema")) > 0 { tab.click("Pause") }
+  expect hidden_on_the_way(tab, width, height) == []
+}
+
+test "a click or a tap selects a card that's partly under an arrow" {
+  set_time_limit(120s)
+  tab = open_sized(nine, 390, 844)
+  tab.scroll_by(css("html"), 0.0, 5000.0)
+  card = "Take out: The gate leaves first"
+  expect tab.bounding_box(card).overlaps(tab.bounding_box("Scroll the board right"))
+  if each(true, false) {
+    tab.point_at(card, 5.0, 5.0)
+    tab.pointer_down()
+    wait(0.1s)
+    tab.pointer_up()
+  } else {
+    tab.finger_down(card, 5.0, 5.0)
+    wait(0.1s)
+    tab.finger_up()
+  }
+
+  expect tab.texts(css("dialog h2")) == ["Take out “The gate leaves first”?"]
 }
