@@ -25,6 +25,8 @@
 html, body, .book { background: var(--paper); color: var(--ink) }
 .row > button, footer > button { border: 1px solid var(--edge); background: var(--slip) }
 :is(.row, footer) > button:hover { border-color: var(--red) }
+/* This leaves room for the focus ring. */
+button, .cork { scroll-margin-block: 0.5rem }
 h1, h2, h3 { font-family: var(--font-heading); letter-spacing: 0 }
 
 .book {

@@ -8,6 +8,7 @@ import ./views/album { Album, Verdict }
 import ./views/board { Board }
 import ./views/choices { Causes, LooseEnds }
 import ./views/cinema { Cinema }
+import ./views/focus
 import ./views/prospects { BestStillPossible }
 import ./views/stage { Stage }
 
@@ -17,7 +18,7 @@ claim never uses Storage.set except [game.choose]
 view Page() {
   live scenes = scenes_of(game.screened)
 
-  <main class="light book">
+  <main class="light book" on.focusin={focus.bring_into_view()} on.focusout={focus.note_leaving()}>
     <SharedScenery/>
     <Masthead/>
     if @scenes is some(scenes) {
