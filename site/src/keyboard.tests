@@ -23,7 +23,7 @@ fn is_in_view(tab: BrowserTab, width: Int, height: Int) -> Bool {
   boxes = tab.bounding_boxes(css(":is(.cork, .panel):focus-within, :focus"))
   button = boxes[boxes.size - 1]
   window = BoundingBox { x: 0.0, y: 0.0, width: F64(width), height: F64(height) }
-  covers = css(".more:not(:focus-within)")
+  covers = css(":is(.stage, .more):not(:focus-within)")
   is_within(button, window)
     and boxes.all(box => is_within(button, box))
     and (tab.count(covers) == 0 or not tab.bounding_boxes(covers).any(it => it.overlaps(button)))
@@ -94,4 +94,25 @@ test "a click or a tap selects a card that's partly under an arrow" {
   }
 
   expect tab.texts(css("dialog h2")) == ["Take out “The gate leaves first”?"]
+}
+
+test "on a phone, Shift+Tab from the board keeps each button below the film" {
+  set_time_limit(120s)
+  (width, height) = each((390, 844), (390, 664), (320, 568))
+  tab = open_sized(nine, width, height)
+  tab.click("Pause")
+  press_until(tab, "tab", "Take out: Special delivery")
+  tab.press("shift+tab")
+  expect tab.is_focused("The chain of causes")
+  scenes = tab.texts(css(".scene span"))
+  for i, title in reverse scenes {
+    tab.press("shift+tab")
+    expect tab.is_focused("Scene {i + 1}: {title}") and is_in_view(tab, width, height)
+  }
+
+  expect scenes.size == 11 and tab.bounding_box(css(".cinema")).y == 3.0
+  for button in ["Copy link", "Explain it another way"] {
+    tab.press("shift+tab")
+    expect tab.is_focused(button) and is_in_view(tab, width, height)
+  }
 }
