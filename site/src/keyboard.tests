@@ -23,7 +23,7 @@ fn is_in_view(tab: BrowserTab, width: Int, height: Int) -> Bool {
   boxes = tab.bounding_boxes(css(":is(.cork, .panel):focus-within, :focus"))
   button = boxes[boxes.size - 1]
   window = BoundingBox { x: 0.0, y: 0.0, width: F64(width), height: F64(height) }
-  covers = css(":is(.stage, .more):not(:focus-within)")
+  covers = css(":is(.stage, .more, .toast):not(:focus-within)")
   is_within(button, window)
     and boxes.all(box => is_within(button, box))
     and (tab.count(covers) == 0 or not tab.bounding_boxes(covers).any(it => it.overlaps(button)))
@@ -50,21 +50,21 @@ test "a card that's reached by Tab is clear of the board's arrows" {
   expect is_in_view(tab, 390, 844)
 }
 
-// Tabs to the board's last card and back, and names each one that wasn't wholly in view.
-fn hidden_on_the_way(tab: BrowserTab, width: Int, height: Int) -> List<Text> {
-  var hidden = List<Text>(), seen = Set<Text>()
-  tab.focus("The chain of causes")
-  cards = tab.count(css(".knot button"))
-  for (key, presses) in [("tab", cards), ("shift+tab", cards - 1)] {
-    for _ in 0..presses {
+// Tabs from `first` to the board's last card and back, and names each button that wasn't in view.
+fn hidden_on_the_way(tab: BrowserTab, first: Str, width: Int, height: Int) -> List<Text> {
+  var hidden = List<Text>(), cards = Set<Text>()
+  tab.focus(first)
+  for (key, end) in [("tab", css(".knot:nth-last-child(2) button")), ("shift+tab", first)] {
+    while not tab.is_focused(end) {
       tab.press(key)
+      if tab.count(css("button:focus")) == 0 { continue }
       name = tab.name_of(focused)
-      seen.add(name)
+      if tab.count(css(".knot :focus")) > 0 { cards.add(name) }
       if not is_in_view(tab, width, height) { hidden.push("{key} to {name}") }
     }
   }
 
-  expect seen.size == cards
+  expect cards.size == tab.count(css(".knot button"))
   hidden
 }
 
@@ -73,7 +73,7 @@ test "every card is wholly in view when it's reached, from either side" {
   (width, height) = each((390, 664), (320, 568), (844, 390), (1366, 650))
   tab = open_sized(each(longest, framed), width, height)
   if tab.count(css(".cinema")) > 0 { tab.click("Pause") }
-  expect hidden_on_the_way(tab, width, height) == []
+  expect hidden_on_the_way(tab, "The chain of causes", width, height) == []
 }
 
 test "a click or a tap selects a card that's partly under an arrow" {
@@ -114,5 +114,35 @@ test "on a phone, Shift+Tab from the board keeps each button below the film" {
   for button in ["Copy link", "Explain it another way"] {
     tab.press("shift+tab")
     expect tab.is_focused(button) and is_in_view(tab, width, height)
+  }
+}
+
+type Screen = film | loose_ends | causes
+
+test "every button on the page is wholly in view when it's reached, from either side" {
+  set_time_limit(5m)
+  (screen, (width, height)) = (each(Screen.all), each((320, 568), (900, 500)))
+  tab = open_sized(if screen == :film { nine } else { framed }, width, height)
+  match screen {
+    :film => {
+      // This pauses the film, and enables both Move buttons.
+      tab.click("Scene 8: The alarm clock")
+      tab.click("Move earlier")
+    }
+    :loose_ends => {}
+    :causes => tab.click("A goat is in the mayor’s car")
+  }
+
+  expect hidden_on_the_way(tab, "Undo", width, height) == []
+}
+
+test "the notice that the link was copied doesn't cover the buttons that come next" {
+  set_time_limit(120s)
+  tab = open_sized(nine, 320, 568)
+  tab.click("Pause")
+  tab.press_in("Copy link", "enter")
+  for _ in 0..7 {
+    tab.press("tab")
+    expect tab.count(css(".toast")) == 1 and is_in_view(tab, 320, 568)
   }
 }
