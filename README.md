@@ -72,8 +72,10 @@ It's written in Stet, whose pages are experimental. It has been tried only in Ch
 - **When the film starts, its picture and Pause are in view,** however the tale was opened, and after
   Play and Replay too. Back and Forward also bring back a film that's still playing. If you then
   scroll away, the page stays where you put it.
-- **A button that you reach by Tab or Shift+Tab is wholly in view,** and a card is clear of both of the
-  board's arrows. A click or a tap doesn't scroll to its button.
+- **A button that you reach by Tab or Shift+Tab is wholly in view.** It's clear of the film, or of
+  the town and its frames, which on a phone stay at the top of the window. A card is clear of both of
+  the board's arrows. The page also scrolls a button out from under a notice, unless it's already at
+  its foot. A click or a tap doesn't scroll to its button.
 
 ## The album
 

@@ -146,3 +146,11 @@ test "the notice that the link was copied doesn't cover the buttons that come ne
     expect tab.count(css(".toast")) == 1 and is_in_view(tab, 320, 568)
   }
 }
+
+test "a tall cause is wholly in view, in a window that has only just room for it" {
+  set_time_limit(120s)
+  tab = open_sized(framed, 320, 490)
+  tab.click(css(".loose-ends li:first-child button"))
+  press_until(tab, "tab", "The emergency anthem")
+  expect is_in_view(tab, 320, 490)
+}

@@ -17,10 +17,6 @@
 .moves:focus-visible { border-radius: 7px; outline: 2px solid var(--red); outline-offset: 2px }
 .moves > button { flex: 1 }
 .moves > small { width: 100%; color: var(--faded-ink) }
-/* On a phone, the film and its subtitles stay at the top of the window. */
-@media (width < 56rem) and (aspect-ratio < 2/3) {
-  .panel :is(.moves, .moves > button) { scroll-margin-top: calc(56vw + 10.5rem) }
-}
 
 .panel .scenes { grid-template-columns: repeat(3, minmax(0, 1fr)) }
 .scene { display: block; width: 100%; padding: 0; text-align: start; white-space: normal }

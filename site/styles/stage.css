@@ -17,12 +17,15 @@
 }
 
 /* A click on the figure under a pin counts as a click on the pin, unless another pin is there. The
-   button is placed by its margins, since a transform would lift that area over the other pins. */
+   button is placed by its margins, since a transform would lift that area over the other pins. It
+   never rises above the picture, which may be at the very top of the window. */
 .pin-button {
   --size: 1.9rem;
+  --rise: calc(var(--size) * 0.9);
   position: absolute;
+  top: max(var(--top), var(--rise));
   min-height: 0;
-  margin: calc(var(--size) * -0.9) 0 0 calc(var(--size) / -2);
+  margin: calc(-1 * var(--rise)) 0 0 calc(var(--size) / -2);
   padding: 0;
   border: 0;
   border-radius: 50%;
@@ -62,8 +65,9 @@
 @media (width < 56rem) and (aspect-ratio < 2/3) {
   .stage { position: sticky; top: 3px; z-index: 1 }
   .stage:has(.frames) { padding-bottom: 0.3rem; background: var(--paper) }
-  .panel * { scroll-margin-top: calc(56vw + 3rem) }
-  .stage:has(.frames) ~ .panel * { scroll-margin-top: calc(56vw + 7.75rem) }
+  /* These leave room to spare, which a tall button may need. views/focus.stet places that one. */
+  .panel :not(button:focus-visible) { scroll-margin-top: calc(56vw + 3rem) }
+  .stage:has(.frames) ~ .panel :not(button:focus-visible) { scroll-margin-top: calc(56vw + 7.75rem) }
 }
 
 @media (prefers-reduced-motion: no-preference) {

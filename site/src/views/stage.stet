@@ -38,7 +38,7 @@ pub view Stage() {
             number={i + 1}
             data-tip-side="top"
             style.left="{pose.middle() * 100 / stage_width}%"
-            style.top="{pose.top() * 100 / stage_height}%"
+            style.--top="{pose.top() * 100 / stage_height}%"
           />
         }
       }
