@@ -154,3 +154,18 @@ test "a tall cause is wholly in view, in a window that has only just room for it
   press_until(tab, "tab", "The emergency anthem")
   expect is_in_view(tab, 320, 490)
 }
+
+// A window of 320 has this width beside its scroll bar.
+test "the film doesn't grow over the button that has the focus, when a subtitle is longer" {
+  set_time_limit(120s)
+  tab = open_sized(longest, 305, 568)
+  tab.focus("The chain of causes")
+  var heights = List<F64>()
+  for _ in 0..18 {
+    for key in ["shift+tab", "enter"] { tab.press(key) }
+    expect is_in_view(tab, 305, 568)
+    heights.push(tab.bounding_box(css(".cinema")).height)
+  }
+
+  expect any i in 1..heights.size { heights[i] > heights[i - 1] }
+}
