@@ -1,8 +1,10 @@
 // Plays a finished tale forward, beside a list of its scenes.
+import browser
 import icons { Icon }
 import ../art/picture { Picture }
 import ../film { Beat, Scene }
 import ../game
+import ./focus
 
 // The children go above the list of scenes.
 pub view Cinema(scenes: [Scene], children: view()) {
@@ -58,7 +60,7 @@ pub view Cinema(scenes: [Scene], children: view()) {
   scene = scenes[@index]
 
   if @is_playing { <StartInView/> }
-  <div class="stage cinema" id="film">
+  <div class="stage cinema" id="film" on.mount={focus.keep_clear_of(element)}>
     <Picture shot={scene.shot(@beat)} role="img" aria-label={scene.title}/>
     <div class="subtitles">
       <p role="status">
