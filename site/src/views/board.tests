@@ -1,5 +1,5 @@
 import test_tabs { BrowserTab, css, open_tab, role, wait }
-import ../steps { explain, nine }
+import ../steps { explain, longest, nine, open_sized }
 
 with test_tabs
 
@@ -99,4 +99,16 @@ test "the arrows follow the board as it grows, shrinks, and scrolls to the focus
   tab.visit(nine)
   tab.focus("Take out: A raft for four hands")
   expect arrows(tab).has(left)
+}
+
+// The board has a border of one pixel.
+fn width_lost(tab: BrowserTab) -> F64 {
+  boxes = tab.bounding_boxes(css(".board, .cork"))
+  boxes[0].width - 2.0 - boxes[1].width
+}
+
+// A window of 320 has this width beside its scroll bar.
+test "the cards have the board's whole width, though its heading takes two lines" {
+  set_time_limit(120s)
+  expect width_lost(open_sized(longest, 305, 800)) == 0.0
 }
