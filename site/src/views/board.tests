@@ -112,3 +112,17 @@ test "the cards have the board's whole width, though its heading takes two lines
   set_time_limit(120s)
   expect width_lost(open_sized(longest, 305, 800)) == 0.0
 }
+
+test "in any window, the board's heading, its note and its cards each have a row to themselves" {
+  set_time_limit(5m)
+  tab = open_sized(each(longest, "/?tale=rocket_piano-shunt-top_note"), 400, 800)
+  for width in List.filled_by(24, i => 285 + 5 * i) + [600, 900, 1280] {
+    tab.resize(width, 800)
+    [board, heading, count, note, cork] = tab.bounding_boxes(
+      css(".board, .board h2, .board h2 small, .board > p, .cork")
+    ) else panic("the board has one of each")
+    expect cork.width == board.width - 2.0
+      and not tab.overflows_horizontally(css("html, .board h2"))
+    expect not count.overlaps(note) and not heading.overlaps(note) and not note.overlaps(cork)
+  }
+}
