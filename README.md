@@ -76,6 +76,7 @@ It's written in Stet, whose pages are experimental. It has been tried only in Ch
   the town and its frames, which on a phone stay at the top of the window. A card is clear of both of
   the board's arrows. The page also scrolls a button out from under a notice, unless it's already at
   its foot. A click or a tap doesn't scroll to its button.
+- **The cards have the board's whole width,** in any window.
 
 ## The album
 

@@ -1,6 +1,6 @@
 /* The chain of causes, under the stage. */
 .board { grid-area: board; align-self: start; width: 100%; border: 1px solid var(--edge); border-radius: 12px; background: #f1e3c6 }
-.board h2 { margin: 0.6rem 0.9rem 0; font-size: 1.1rem }
+.board h2 { display: flow-root; margin: 0.6rem 0.9rem 0; font-size: 1.1rem }
 .board h2 small { float: right; color: var(--red); font-size: 1em }
 .board > p { margin: 0.2rem 0.9rem 0; color: var(--faded-ink); font: italic 1rem var(--font-heading) }
 .board > p:last-child { margin-bottom: 0.8rem }
