@@ -1,5 +1,5 @@
 import test_tabs { BrowserTab, css, open_tab }
-import ../steps { explain, kite_tale, listed }
+import ../steps { explain, kite_tale, listed, nine }
 
 with test_tabs
 
@@ -169,4 +169,23 @@ test "a starred tale outlasts an entry that strains the JSON reader" {
   tab = open_with_album(`{"best":[` + entry + "," + starred_sneeze + "]}")
   finish_in_eight(tab)
   expect scores(tab, 2) == ["Not yet told", "8 causes ★", "Not yet told", "8 causes ★"]
+}
+
+const readme: [u8] = embed "../../../README.md"
+
+// Finishes a tale over a spoiled album, and gives the name that the old text is then kept under.
+fn name_after_saving_over(saved: Str) -> Text {
+  tab = open_with_album(saved)
+  tab.visit(nine.replace("-tangle", ""))
+  expect tab.is_visible("Album 0/4")
+  explain(tab, "The bell is ringing", "The tangle")
+  expect tab.is_visible("Album 1/4")
+  tab.stored_keys(:local).first_where(name => tab.stored(:local, name) == saved)
+    else panic("the old text is lost")
+}
+
+test "a spoiled album is kept under a name that the README gives" {
+  set_time_limit(120s)
+  (saved, name) = each(("not json", "album.unread"), (`{"best":null}`, "album.replaced"))
+  expect name_after_saving_over(saved) == name and readme.contains("`{name}`")
 }
