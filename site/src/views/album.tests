@@ -189,3 +189,17 @@ test "a spoiled album is kept under a name that the README gives" {
   (saved, name) = each(("not json", "album.unread"), (`{"best":null}`, "album.replaced"))
   expect name_after_saving_over(saved) == name and readme.contains("`{name}`")
 }
+
+test "whatever is saved in place of an album, the README says where to find it" {
+  set_time_limit(120s)
+  saved = each(
+    starred_sneeze,
+    "null",
+    "7",
+    `"album"`,
+    `{"worst":[` + starred_sneeze + "]}",
+    `{"best":` + starred_sneeze + "}",
+    `{"best":[7]}`,
+  )
+  expect readme.contains("`{name_after_saving_over(saved)}`")
+}
