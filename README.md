@@ -85,7 +85,8 @@ It's written in Stet, whose pages are experimental. It has been tried only in Ch
 - **A good tale is never lost because of another record.** An entry that can't be read or doesn't
   play is left out, and every other is kept. The next save drops what was left out.
 - Saved text that isn't an album at all shows as an empty one. The next finished tale starts a new
-  album, and the old text is kept in the browser as `album.unread`.
+  album, and the old text is kept in the browser as `album.unread` or `album.replaced`, so look under
+  both.
 
 ## How the brief was read
 
