@@ -176,11 +176,15 @@ and whatever an event needs is either yet to be explained or still where earlier
 - The frames: that they hold just the later facts, going by the tale played forward, that each
   unexplained fact has one pin which picks it, that they hide nothing, and that a preview shifts nothing.
 - No pin hides the middle of another, Tab reaches every tooltip, and the film comes into view when
-  it starts or you pick a scene.
+  you pick a scene.
+- All of "What's in view", in windows the size of phones, tablets and laptops, and where a
+  spoiled album is kept.
 
 Whether each passage and drawing suits its event was checked only by eye. That "Copy link" is right
-after dozens of quick moves, while the address bar is a moment behind, was checked only by hand. No
-screen reader has been tried: the tests read only names, roles and the focus.
+after dozens of quick moves, while the address bar is a moment behind, was checked only by hand. So were
+windows that have a scroll bar, the film after Back from another site, and that the page stays put
+when you return from another tab. No screen reader has been tried: the tests read only names, roles
+and the focus.
 
 ## How long a click takes
 
