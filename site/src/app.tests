@@ -1,5 +1,5 @@
 import random
-import test_tabs { css, open_tab, role, wait }
+import test_tabs { BrowserTab, css, open_tab, role, wait }
 import ./steps { explain, listed, oddities }
 
 with test_tabs
@@ -20,7 +20,7 @@ test "the page opens on the morning after" {
 test "a pin opens its fact's causes, which say what they explain and what they add" {
   tab = open_tab("/")
   tab.click("Pin 2: {goat}")
-  expect tab.texts(css(".cause strong")) == [
+  expect offered(tab) == [
     "The eviction",
     "Light reading",
     "The leap of faith",
@@ -50,10 +50,42 @@ test "a clever cause ties up two facts, and the picture winds back" {
 test "a cause that doesn't fit isn't offered, and the page says why" {
   tab = open_tab("/?tale=speech-floating_gate")
   tab.click("The river is in flood")
-  expect tab.texts(css(".cause strong"))
-    == ["The cloudburst", "Decisive leadership", "The top note"]
-  expect tab.texts(css(".ruled-out li"))
+  expect offered(tab) == ["The cloudburst", "Decisive leadership", "The top note"]
+  expect ruled_out(tab)
     == ["A high-fiber diet It needs something that it leads to, so it would be its own cause."]
+}
+
+fn offered(tab: BrowserTab) -> List<Text> { tab.texts(css(".cause strong")) }
+fn ruled_out(tab: BrowserTab) -> List<Text> { tab.texts(css(".ruled-out li")) }
+
+test "a cause is ruled out if it brings about a fact that has a cause already" {
+  tab = open_tab("/?tale=misheard")
+  tab.click(piano)
+  expect offered(tab)
+    == ["High water", "The catapult", "The second rise", "Presto, con fuoco", "The eviction"]
+  expect ruled_out(tab) == ["A raft for four hands “{enemies}” already has another cause."]
+}
+
+test "a cause is ruled out if it needs a second mishap" {
+  tab = open_tab("/?tale=speech-picnic-honey_bun")
+  tab.click("The bees are swarming")
+  expect offered(tab) == ["Word gets round", "Rising damp", "Light sleepers"]
+  expect ruled_out(tab) == ["Own goal It would take a second mishap."]
+}
+
+test "each cause that's ruled out has its own reason" {
+  tab = open_tab("/?tale=captive_audience-soft_landing-speech-short_cut-wet_yeast")
+  tab.click("The river is in flood")
+  expect offered(tab) == ["Decisive leadership"]
+  expect ruled_out(tab) == [
+    "A high-fiber diet “Light reading” already has other plans for the goat.",
+    "The cloudburst It would have to come both before and after something that you’ve chosen.",
+    "The top note Since you chose “A soft landing”, this would leave the rest of the night with no explanation.",
+  ]
+}
+
+test "the last loose end is one thing to explain" {
+  expect open_tab(steps.one_short_of_nine).is_visible("That leaves 1 thing to explain.")
 }
 
 test "a mishap is listed, but can't be picked" {
@@ -207,7 +239,7 @@ test "a dead end names the first choice that's in its way" {
     ("The mayor is actually awake", "Good manners", "A personal best"),
   )
   tab.click(fact)
-  expect tab.texts(css(".ruled-out li")).has(
+  expect ruled_out(tab).has(
     "{cause} Since you chose “{choice}”, this would leave the rest of the night with no explanation."
   )
 }

@@ -5,7 +5,11 @@ import ./rules/facts { Fact }
 pub const kite_tale =
   "/?tale=life_raft-mother-cloudburst-lantern-clean_sweep-floating_gate-reflection-salute"
 
-pub const nine = "/?tale=life_raft-clean_sweep-reflection-floating_gate-mother-alarm_clock-cloudburst-lantern-tangle"
+// Only "The bell is ringing" is left to explain, and "The tangle" makes this `nine`.
+pub const one_short_of_nine =
+  "/?tale=life_raft-clean_sweep-reflection-floating_gate-mother-alarm_clock-cloudburst-lantern"
+
+pub const nine = "{one_short_of_nine}-tangle"
 
 pub const longest = "/?tale=catapult-anthem-speech-sting-captive_audience-standoff-wrong_time-tow_rope-launch-brick-alarm_clock-cloudburst-bullseye-own_goal-bunting-unattended"
 

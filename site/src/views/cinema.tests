@@ -250,3 +250,36 @@ test "however the film is started, it's in view, and then lets the page be scrol
   wait(1s)
   expect not is_film_in_window(tab, height)
 }
+
+test "a reload leaves an unfinished tale where it was scrolled to" {
+  set_time_limit(120s)
+  tab = open_sized("/?tale=rocket_piano-shunt-top_note", 768, 1024)
+  scroll_to_foot(tab)
+  at_foot = tab.bounding_box(css("main"))
+  tab.reload()
+  wait(0.5s)
+  expect at_foot.y < 0.0 and tab.bounding_box(css("main")) == at_foot
+}
+
+test "Back to the same tale doesn't start its film again, and shows it if it's playing" {
+  set_time_limit(120s)
+  is_paused = each(false, true)
+  tab = open_sized(steps.one_short_of_nine, 768, 1024)
+  explain(tab, "The bell is ringing", "The tangle")
+  tab.click("Scene 8: The alarm clock")
+  tab.click("Move earlier")
+  tab.click("Album 1/4")
+  tab.click("Watch: Pip lets go of a kite")
+  wait(7s)
+  if is_paused { tab.click("Pause") }
+  scroll_to_foot(tab)
+  tab.back()
+  wait(0.5s)
+  expect tab.is_visible("Scene 7: The alarm clock") and subtitle(tab) == "8:01 pm Special delivery"
+  if is_paused {
+    wait(1m)
+    expect tab.is_visible("Play") and subtitle(tab) == "8:01 pm Special delivery"
+  } else {
+    expect tab.is_visible("Pause") and is_film_in_window(tab, 1024)
+  }
+}
