@@ -7,6 +7,7 @@
 @import "./styles/board.css";
 @import "./styles/take_out.css";
 @import "./styles/album.css";
+@import "./styles/scrolling.css";
 
 @palette { color: #c2412d; gray: warm }
 
@@ -25,8 +26,6 @@
 html, body, .book { background: var(--paper); color: var(--ink) }
 .row > button, footer > button { border: 1px solid var(--edge); background: var(--slip) }
 :is(.row, footer) > button:hover { border-color: var(--red) }
-/* This leaves room for the focus ring. */
-button, .cork { scroll-margin-block: 0.5rem }
 h1, h2, h3 { font-family: var(--font-heading); letter-spacing: 0 }
 
 .book {

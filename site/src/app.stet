@@ -4,11 +4,11 @@ import widgets/tooltips
 import ./art/town { SharedScenery }
 import ./film { scenes_of }
 import ./game
+import ./scrolling
 import ./views/album { Album, Verdict }
 import ./views/board { Board }
 import ./views/choices { Causes, LooseEnds }
 import ./views/cinema { Cinema }
-import ./views/focus
 import ./views/prospects { BestStillPossible }
 import ./views/stage { Stage }
 
@@ -18,7 +18,11 @@ claim never uses Storage.set except [game.choose]
 view Page() {
   live scenes = scenes_of(game.screened)
 
-  <main class="light book" on.focusin={focus.bring_into_view()} on.focusout={focus.note_leaving()}>
+  <main
+    class="light book"
+    on.focusin={scrolling.show_focused_button()}
+    on.focusout={scrolling.note_focus_leaving()}
+  >
     <SharedScenery/>
     <Masthead/>
     if @scenes is some(scenes) {

@@ -7,6 +7,7 @@ import ./rules/events { Event }
 import ./rules/facts { Fact }
 import ./rules/records { Records }
 import ./rules/tale { Tale, retell }
+import ./scrolling
 
 live linked_tale = tale_in(router.query("tale") else "")
 
@@ -65,8 +66,7 @@ pub fn pick(fact: Fact?) {
   if fact != @picked { @hint = none }
   @last_picked = fact
   @last_previewed = none
-  Window.focus("panel-heading")
-  Window.scroll_into_view("standing")
+  scrolling.show_top_of_panel()
 }
 
 pub fn ask_hint(mishap: Fact) {
@@ -74,7 +74,7 @@ pub fn ask_hint(mishap: Fact) {
   cause = @current.hint(mishap, fact) else panic("a mishap within reach has a hint")
   pick(fact)
   @hint = Hint { mishap, cause }
-  Window.scroll_into_view("offer-{cause.name}")
+  scrolling.show_offer(cause)
 }
 
 pub fn preview(cause: Event?) { @last_previewed = cause }

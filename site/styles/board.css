@@ -11,8 +11,7 @@
 .cork-frame .left { left: -0.4rem }
 .cork-frame .right { right: -0.4rem }
 
-/* A card that gets the focus is scrolled clear of the arrows. */
-.cork { padding: 0.5rem 0.3rem; overflow: auto hidden; scroll-padding-inline: 2.5rem }
+.cork { padding: 0.5rem 0.3rem; overflow: auto hidden }
 .chain { position: relative; min-width: calc(var(--columns) * 5.8rem); max-width: calc(var(--columns) * 9rem); margin: 0 auto }
 .strings { position: absolute; width: 100%; height: 100%; fill: none; stroke: var(--red); stroke-width: 2 }
 .strings path { vector-effect: non-scaling-stroke }

@@ -2,8 +2,6 @@
 .cinema { border-radius: 12px; background: var(--ink); box-shadow: 0 0 0 3px var(--ink) }
 /* In a low window, the picture shrinks to leave room for the subtitles. */
 .cinema > .picture { max-width: max(16rem, (100dvh - 10rem) * 16 / 9); margin-inline: auto; border-radius: 12px 12px 0 0 }
-/* This is taller than the page ever is. See StartInView. */
-.room-to-scroll { position: absolute; top: 0; width: 1px; height: 1000rem }
 
 .subtitles { display: flex; align-items: center; gap: 0.4rem 1rem; padding: 0.6rem 1rem; color: var(--slip) }
 .subtitles p { flex: 1; min-height: 4.7rem; margin: 0 }

@@ -9,7 +9,7 @@
 
 /* Beside the stage, a long panel scrolls by itself, so that the picture stays in view. */
 @media (width >= 56rem) {
-  .panel { max-height: calc(100dvh - 5.3rem); margin: -4px; padding: 4px; overflow-y: auto; scroll-padding-top: 3rem }
+  .panel { max-height: calc(100dvh - 5.3rem); margin: -4px; padding: 4px; overflow-y: auto }
 }
 
 .lead { margin: 0; font: 1.12rem/1.4 var(--font-heading) }
@@ -42,7 +42,7 @@ button:is(.loose-end, .cause):hover { border-color: var(--red); box-shadow: 0 2p
 .effect.clever { background: var(--green); color: white }
 .effect.mishap { background: var(--gold) }
 .effect.hint { background: var(--ink); color: var(--gold); font-weight: 700 }
-.cause.hinted { border-color: var(--ink); background: #fdf0c8; box-shadow: 0 0 0 2px var(--ink); scroll-margin-bottom: 0.6rem }
+.cause.hinted { border-color: var(--ink); background: #fdf0c8; box-shadow: 0 0 0 2px var(--ink) }
 
 .ruled-out { color: var(--faded-ink); font-size: 0.85rem }
 .ruled-out s { display: block; font: 700 1rem var(--font-heading) }

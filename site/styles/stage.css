@@ -62,14 +62,6 @@
   .pin-button::after { inset: -10% }
 }
 
-@media (width < 56rem) and (aspect-ratio < 2/3) {
-  .stage { position: sticky; top: 3px; z-index: 1 }
-  .stage:has(.frames) { padding-bottom: 0.3rem; background: var(--paper) }
-  /* These leave room to spare, which a tall button may need. views/focus.stet places that one. */
-  .panel :not(button:focus-visible) { scroll-margin-top: calc(56vw + 3rem) }
-  .stage:has(.frames) ~ .panel :not(button:focus-visible) { scroll-margin-top: calc(56vw + 7.75rem) }
-}
-
 @media (prefers-reduced-motion: no-preference) {
   .stage .camera { transition: transform 1s ease-in-out }
   .stage .actor { transition: transform 1.1s cubic-bezier(0.45, -0.15, 0.3, 1.15) }

@@ -4,7 +4,7 @@ import icons { Icon }
 import ../art/picture { Picture }
 import ../film { Beat, Scene }
 import ../game
-import ./focus
+import ../scrolling
 
 // The children go above the list of scenes.
 pub view Cinema(scenes: [Scene], children: view()) {
@@ -29,7 +29,7 @@ pub view Cinema(scenes: [Scene], children: view()) {
 
   fn turn_to(wanted: Int) {
     if 0 <= wanted < scenes.size { pause_on(wanted) }
-    bring_into_view()
+    scrolling.show_film()
   }
 
   // This doesn't scroll to the film, so that the button is still there for the next press.
@@ -40,7 +40,7 @@ pub view Cinema(scenes: [Scene], children: view()) {
     pause_on(wanted)
 
     // A disabled button loses the focus. On the other button, one press too many would undo a move.
-    if not game.can_move_scene(wanted, wanted + step) { Window.focus("moves") }
+    if not game.can_move_scene(wanted, wanted + step) { scrolling.focus_move_buttons() }
   }
 
   fn play_or_pause() {
@@ -59,8 +59,8 @@ pub view Cinema(scenes: [Scene], children: view()) {
 
   scene = scenes[@index]
 
-  if @is_playing { <StartInView/> }
-  <div class="stage cinema" id="film" on.mount={focus.keep_clear_of(element)}>
+  if @is_playing { <scrolling.ShowFilmAfterRouter/> }
+  <div class="stage cinema" id="film" on.mount={scrolling.keep_focus_clear_of(element)}>
     <Picture shot={scene.shot(@beat)} role="img" aria-label={scene.title}/>
     <div class="subtitles">
       <p role="status">
@@ -96,28 +96,6 @@ pub view Cinema(scenes: [Scene], children: view()) {
     <p class="sr-only" role="status">{@last_move}</p>
     <SceneList scenes={scenes} current={@index} on.select={turn_to(value)}/>
   </section>
-}
-
-// In a small window, the panel is a long way below the film.
-fn bring_into_view() { Window.scroll_into_view("film") }
-
-// After Back, Forward or a reload, the router scrolls to where the page was left, and keeps trying
-// if the page is now too short. So it's given room to get there, and then the film has its turn,
-// before either is seen.
-view StartInView() {
-  var is_routers_turn = true
-
-  task take_turns {
-    loop {
-      _ = await Window.next_frame()
-      @is_routers_turn = false
-      bring_into_view()
-      await Window.wait_for(["popstate", "pageshow"])
-      @is_routers_turn = true
-    }
-  }
-
-  if @is_routers_turn { <div class="room-to-scroll"></div> }
 }
 
 view Moves(current: Int, on.move: Int) {
