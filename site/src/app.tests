@@ -1,6 +1,6 @@
 import random
 import test_tabs { BrowserTab, css, open_tab, role, wait }
-import ./steps { explain, listed, oddities }
+import ./steps { explain, listed, oddities, one_short_of_nine, two_frames }
 
 with test_tabs
 
@@ -85,7 +85,7 @@ test "each cause that's ruled out has its own reason" {
 }
 
 test "the last loose end is one thing to explain" {
-  expect open_tab(steps.one_short_of_nine).is_visible("That leaves 1 thing to explain.")
+  expect open_tab(one_short_of_nine).is_visible("That leaves 1 thing to explain.")
 }
 
 test "a mishap is listed, but can't be picked" {
@@ -226,7 +226,7 @@ test "clicking about at random breaks nothing" {
 
 // This was the longest search for offers in 2,500 random games.
 test "a cause is ruled out if it would leave the rest of the night unexplainable" {
-  tab = open_tab("/?tale=rocket_piano-shunt-top_note")
+  tab = open_tab(two_frames)
   tab.click("The bell is ringing")
   expect tab.texts(css(".ruled-out s")) == ["Ninety-nine steps", "A long noodle"]
   expect tab.has_text(css(".ruled-out"), "leave the rest of the night with no explanation")

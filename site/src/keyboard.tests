@@ -1,10 +1,9 @@
 // A button that's reached by keyboard can be seen.
 import test_tabs { BoundingBox, BrowserTab, css, wait }
-import ./steps { longest, nine, open_sized }
+import ./steps { longest, nine, open_sized, scroll_to_foot, two_frames }
 
 with test_tabs
 
-const framed = "/?tale=rocket_piano-shunt-top_note"
 const focused = css(":focus")
 
 // The browser scrolls by whole pixels, so an edge may be out by half of one.
@@ -42,7 +41,7 @@ test "a card that's reached by Tab is clear of the board's arrows" {
   set_time_limit(120s)
   (tale, card) = each(
     (nine, "Take out: The gate leaves first"),
-    (framed, "Explain: A goat is in the mayor’s car"),
+    (two_frames, "Explain: A goat is in the mayor’s car"),
   )
   tab = open_sized(tale, 390, 844)
   tab.focus("The chain of causes")
@@ -71,7 +70,7 @@ fn hidden_on_the_way(tab: BrowserTab, first: Str, width: Int, height: Int) -> Li
 test "every card is wholly in view when it's reached, from either side" {
   set_time_limit(5m)
   (width, height) = each((390, 664), (320, 568), (844, 390), (1366, 650))
-  tab = open_sized(each(longest, framed), width, height)
+  tab = open_sized(each(longest, two_frames), width, height)
   if tab.count(css(".cinema")) > 0 { tab.click("Pause") }
   expect hidden_on_the_way(tab, "The chain of causes", width, height) == []
 }
@@ -79,7 +78,7 @@ test "every card is wholly in view when it's reached, from either side" {
 test "a click or a tap selects a card that's partly under an arrow" {
   set_time_limit(120s)
   tab = open_sized(nine, 390, 844)
-  tab.scroll_by(css("html"), 0.0, 5000.0)
+  scroll_to_foot(tab)
   card = "Take out: The gate leaves first"
   expect tab.bounding_box(card).overlaps(tab.bounding_box("Scroll the board right"))
   if each(true, false) {
@@ -122,7 +121,7 @@ type Screen = film | loose_ends | causes
 test "every button on the page is wholly in view when it's reached, from either side" {
   set_time_limit(5m)
   (screen, (width, height)) = (each(Screen.all), each((320, 568), (900, 500)))
-  tab = open_sized(if screen == :film { nine } else { framed }, width, height)
+  tab = open_sized(if screen == :film { nine } else { two_frames }, width, height)
   match screen {
     :film => {
       // This pauses the film, and enables both Move buttons.
@@ -149,7 +148,7 @@ test "the notice that the link was copied doesn't cover the buttons that come ne
 
 test "a tall cause is wholly in view, in a window that has only just room for it" {
   set_time_limit(120s)
-  tab = open_sized(framed, 320, 490)
+  tab = open_sized(two_frames, 320, 490)
   tab.click(css(".loose-ends li:first-child button"))
   press_until(tab, "tab", "The emergency anthem")
   expect is_in_view(tab, 320, 490)

@@ -1,6 +1,8 @@
 // Moving a scene, and the order in the address.
 import test_tabs { BrowserTab, css, open_tab, role, wait }
-import ./steps { explain, listed, nine, oddities, subtitle, take_out }
+import ./steps {
+  explain, listed, nine, oddities, one_short_of_nine, scores, subtitle, take_out, watch_kite_tale,
+}
 
 with test_tabs
 
@@ -166,18 +168,16 @@ test "a move pauses a film that's playing, which then plays on in the new order"
 
 test "a move is no step for Back or Undo, and the album keeps the usual order" {
   set_time_limit(120s)
-  opened = nine.strip_suffix("-tangle") else panic("it ends with the tangle")
-  tab = open_tab(opened)
+  tab = open_tab(one_short_of_nine)
   explain(tab, "The bell is ringing", "The tangle")
   saved = tab.stored(:local, "album")
   tab.click("Scene 8: The alarm clock")
   for _ in 0..2 { tab.click("Move earlier") }
   expect tab.is_visible("Scene 6: The alarm clock") and tab.stored(:local, "album") == saved
   if each(true, false) { tab.back() } else { tab.click("Undo") }
-  expect tab.address() == opened
-  tab.click("Album 1/4")
-  expect tab.texts(css(".score"))[1] == "9 causes"
-  tab.click("Watch: Pip lets go of a kite")
+  expect tab.address() == one_short_of_nine
+  expect scores(tab, 1)[1] == "9 causes"
+  watch_kite_tale(tab)
   expect titles(tab) == usual_titles and tab.address() == nine
 }
 
@@ -188,8 +188,7 @@ test "Watch drops the order of the very tale that's showing, and Back returns to
   explain(tab, "The bell is ringing", "The tangle")
   tab.click("Scene 8: The alarm clock")
   for _ in 0..4 { tab.click("Move earlier") }
-  tab.click("Album 1/4")
-  tab.click("Watch: Pip lets go of a kite")
+  watch_kite_tale(tab)
   expect titles(tab) == usual_titles and tab.address() == nine
   expect subtitle(tab) == "8:00 pm Pip lets go of a kite"
   tab.back()

@@ -11,6 +11,10 @@ pub const one_short_of_nine =
 
 pub const nine = "{one_short_of_nine}-tangle"
 
+// This is unfinished, has two facts in frames, and has a board that's wider than a phone.
+pub const two_frames = "/?tale=rocket_piano-shunt-top_note"
+
+// No tale has more than these 16 causes.
 pub const longest = "/?tale=catapult-anthem-speech-sting-captive_audience-standoff-wrong_time-tow_rope-launch-brick-alarm_clock-cloudburst-bullseye-own_goal-bunting-unattended"
 
 pub fn open_sized(address: Str, width: Int, height: Int) -> BrowserTab {
@@ -24,6 +28,22 @@ pub fn take_out(tab: BrowserTab, cause: Str) {
   tab.click("Take out: {cause}")
   tab.click("Take it out")
 }
+
+// The kite's has to be the only tale in the album.
+pub fn watch_kite_tale(tab: BrowserTab) {
+  tab.click("Album 1/4")
+  tab.click("Watch: Pip lets go of a kite")
+}
+
+// What the album shows for each mishap, once its button says that this many have been found.
+pub fn scores(tab: BrowserTab, found: Int) -> List<Text> {
+  tab.click("Album {found}/4")
+  shown = tab.texts(css(".score"))
+  tab.click("Close")
+  shown
+}
+
+pub fn scroll_to_foot(tab: BrowserTab) { tab.scroll_by(css("html"), 0.0, 5000.0) }
 
 pub fn subtitle(tab: BrowserTab) -> Text { tab.texts(css(".subtitles strong")).join("") }
 

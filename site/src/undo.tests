@@ -1,6 +1,6 @@
 // Undo, and when it starts afresh.
 import test_tabs { BrowserTab, css, open_tab, role }
-import ./steps { explain, nine, take_out }
+import ./steps { explain, nine, one_short_of_nine, take_out, watch_kite_tale }
 
 with test_tabs
 
@@ -17,7 +17,7 @@ test "Undo takes back each take-out, and then the address's last cause" {
   expect undone(tab) == "/?tale=mother-floating_gate-alarm_clock-cloudburst-lantern-tangle"
   expect undone(tab) == nine
   expect tab.is_visible("Pause") and tab.is_visible("Album 0/4")
-  expect undone(tab) + "-tangle" == nine
+  expect undone(tab) == one_short_of_nine
 }
 
 test "Undo works from an empty board, until nothing is left" {
@@ -63,10 +63,7 @@ test "once a tale is opened, Undo knows nothing of the steps before" {
       expect tab.is_disabled("Undo")
       return
     }
-    :watch => {
-      tab.click("Album 1/4")
-      tab.click("Watch: Pip lets go of a kite")
-    }
+    :watch => watch_kite_tale(tab)
   }
 
   opened = tab.address()

@@ -1,22 +1,16 @@
 import test_tabs { BrowserTab, css, open_tab }
-import ../steps { explain, kite_tale, listed, nine }
+import ../steps { explain, kite_tale, listed, one_short_of_nine, scores, watch_kite_tale }
 
 with test_tabs
 
-fn scores(tab: BrowserTab, found: Int) -> List<Text> {
-  tab.click("Album {found}/4")
-  shown = tab.texts(css(".score"))
-  tab.click("Close")
-  shown
-}
-
-fn finish_in_eight(tab: BrowserTab) {
+// These two finish a tale of the kite, in 8 causes and in 9.
+fn finish_with_salute(tab: BrowserTab) {
   tab.visit(kite_tale)
   tab.click("Undo")
   explain(tab, "The mayor is actually awake", "A one-gun salute")
 }
 
-fn finish_in_nine(tab: BrowserTab) {
+fn finish_with_alarm_clock(tab: BrowserTab) {
   tab.visit(kite_tale)
   tab.click("Undo")
   explain(tab, "The mayor is actually awake", "The alarm clock")
@@ -26,26 +20,25 @@ fn finish_in_nine(tab: BrowserTab) {
 test "the album keeps the shortest tale for a mishap, and plays it again" {
   set_time_limit(120s)
   tab = open_tab("/")
-  finish_in_nine(tab)
+  finish_with_alarm_clock(tab)
   expect tab.texts(css(".verdict")) == [
     "One mishap and 9 causes. The insurers may believe it, though it can be done in 8. You can take a cause out on the board.",
   ]
   expect scores(tab, 1) == ["Not yet told", "9 causes", "Not yet told", "Not yet told"]
-  finish_in_eight(tab)
+  finish_with_salute(tab)
   expect tab.texts(css(".verdict")) == ["One mishap and 8 causes. It can’t be done in fewer!"]
-  finish_in_nine(tab)
+  finish_with_alarm_clock(tab)
   tab.click("Explain it another way")
   tab.reload()
   expect listed(tab).size == 3 and scores(tab, 1)[1] == "8 causes ★"
-  tab.click("Album 1/4")
-  tab.click("Watch: Pip lets go of a kite")
+  watch_kite_tale(tab)
   expect tab.count(css(".scene")) == 10 and tab.count(css("dialog")) == 0
 }
 
 test "a copied link plays for a friend, but doesn't fill their album" {
   set_time_limit(120s)
   tab = open_tab("/")
-  finish_in_eight(tab)
+  finish_with_salute(tab)
   tab.click("Copy link")
   link = tab.copied() else panic("nothing was copied")
   expect link.starts_with("http") and link.ends_with(kite_tale)
@@ -61,24 +54,20 @@ test "the longest tale is called a tall one" {
   ]
 }
 
-fn watch_kite_tale(tab: BrowserTab) -> Text {
-  tab.click("Album 1/4")
-  tab.click("Watch: Pip lets go of a kite")
-  tab.address()
-}
-
 test "a friend's tale is yours once you choose its last cause, and then wins a tie" {
   set_time_limit(120s)
   tab = open_tab("/")
-  finish_in_nine(tab)
+  finish_with_alarm_clock(tab)
   own = tab.address()
   friends = own.replace("tangle", "bullseye")
   tab.visit(friends)
-  expect watch_kite_tale(tab) == own
+  watch_kite_tale(tab)
+  expect tab.address() == own
   tab.visit(friends)
   tab.click("Undo")
   explain(tab, "The bell is ringing", "Bullseye")
-  expect watch_kite_tale(tab) == friends
+  watch_kite_tale(tab)
+  expect tab.address() == friends
 }
 
 test "two tabs fill the same album" {
@@ -86,17 +75,16 @@ test "two tabs fill the same album" {
   first = open_tab("/")
   second = open_tab("/?tale=catapult-reflection-fright-rescue-sluice_rope-inspection-bless_you")
   second.click("The palm is bent double")
-  finish_in_nine(first)
+  finish_with_alarm_clock(first)
   second.click("The long bow")
   expect scores(first, 2) == ["Not yet told", "9 causes", "Not yet told", "8 causes ★"]
 }
 
 test "Watch starts a tale again, even if it's the one that has just ended" {
   tab = open_tab("/")
-  finish_in_eight(tab)
+  finish_with_salute(tab)
   tab.click("Scene 10: Morning")
-  tab.click("Album 1/4")
-  tab.click("Watch: Pip lets go of a kite")
+  watch_kite_tale(tab)
   expect tab.texts(css(".scene[aria-current] span")) == ["Pip lets go of a kite"]
   expect tab.is_visible("Pause")
 }
@@ -107,7 +95,7 @@ test "an album from an earlier visit is read, and keeps its tale when another mi
   choices =
     `"catapult","reflection","fright","rescue","sluice_rope","inspection","bless_you","current"`
   tab.store(:local, "album", `{"best":[{"mishap":"sneeze","choices":[` + choices + "]}]}")
-  finish_in_nine(tab)
+  finish_with_alarm_clock(tab)
   expect scores(tab, 2) == ["Not yet told", "9 causes", "Not yet told", "8 causes ★"]
   tab.click("Album 2/4")
   tab.click("Watch: Pip sneezes")
@@ -118,10 +106,9 @@ test "a saved record that doesn't play isn't shown, and doesn't keep a real tale
   set_time_limit(120s)
   tab = open_tab("/")
   tab.store(:local, "album", `{"best":[{"mishap":"kite","choices":["picnic"]}]}`)
-  finish_in_nine(tab)
+  finish_with_alarm_clock(tab)
   expect scores(tab, 1) == ["Not yet told", "9 causes", "Not yet told", "Not yet told"]
-  tab.click("Album 1/4")
-  tab.click("Watch: Pip lets go of a kite")
+  watch_kite_tale(tab)
   expect tab.count(css(".scene")) == 11
 }
 
@@ -157,7 +144,7 @@ test "saved text that isn't an album is set aside when the next tale starts a ne
   saved = each("not JSON", `{"best":7}`, "[" + starred_sneeze + "]", `{"best":[` + starred_sneeze)
   tab = open_with_album(saved)
   expect scores(tab, 0).all(score => score == "Not yet told")
-  finish_in_eight(tab)
+  finish_with_salute(tab)
   expect scores(tab, 1) == ["Not yet told", "8 causes ★", "Not yet told", "Not yet told"]
   expect tab.stored(:local, "album.unread") == saved
 }
@@ -174,7 +161,7 @@ test "a starred tale outlasts an entry that strains the JSON reader" {
     "1e999",
   )
   tab = open_with_album(`{"best":[` + entry + "," + starred_sneeze + "]}")
-  finish_in_eight(tab)
+  finish_with_salute(tab)
   expect scores(tab, 2) == ["Not yet told", "8 causes ★", "Not yet told", "8 causes ★"]
 }
 
@@ -183,7 +170,7 @@ const readme: [u8] = embed "../../../README.md"
 // Finishes a tale over a spoiled album, and gives the name that the old text is then kept under.
 fn name_after_saving_over(saved: Str) -> Text {
   tab = open_with_album(saved)
-  tab.visit(nine.replace("-tangle", ""))
+  tab.visit(one_short_of_nine)
   expect tab.is_visible("Album 0/4")
   explain(tab, "The bell is ringing", "The tangle")
   expect tab.is_visible("Album 1/4")

@@ -1,5 +1,5 @@
 import test_tabs { BrowserTab, css, open_tab, role, wait }
-import ../steps { explain, longest, nine, open_sized }
+import ../steps { explain, longest, nine, open_sized, two_frames }
 
 with test_tabs
 
@@ -59,7 +59,7 @@ fn is_in_full_view(tab: BrowserTab, label: Str) -> Bool {
 
 test "a board that's wider than its box has an arrow at each side that has more" {
   set_time_limit(120s)
-  tab = open_tab("/?tale=rocket_piano-shunt-top_note")
+  tab = open_tab(two_frames)
   tab.resize(390, 800)
   expect arrows(tab) == [right] and not is_in_full_view(tab, "Morning")
   expect not tab.overflows_horizontally(css("html"))
@@ -115,7 +115,7 @@ test "the cards have the board's whole width, though its heading takes two lines
 
 test "in any window, the board's heading, its note and its cards each have a row to themselves" {
   set_time_limit(5m)
-  tab = open_sized(each(longest, "/?tale=rocket_piano-shunt-top_note"), 400, 800)
+  tab = open_sized(each(longest, two_frames), 400, 800)
   for width in List.filled_by(24, i => 285 + 5 * i) + [600, 900, 1280] {
     tab.resize(width, 800)
     [board, heading, count, note, cork] = tab.bounding_boxes(

@@ -1,5 +1,8 @@
 import test_tabs { BrowserTab, css, open_tab, wait }
-import ../steps { explain, kite_tale, listed, nine, oddities, open_sized, subtitle, take_out }
+import ../steps {
+  explain, kite_tale, listed, nine, oddities, one_short_of_nine, open_sized, scroll_to_foot,
+  subtitle, take_out, two_frames, watch_kite_tale,
+}
 
 with test_tabs
 
@@ -121,12 +124,9 @@ test "the whole film is in view whenever it's asked for, whatever the window's s
   expect is_film_in_window(tab, height)
   tab.click("Scene 9: A raft for four hands")
   expect is_film_in_window(tab, height)
-  tab.click("Album 1/4")
-  tab.click("Watch: Pip lets go of a kite")
+  watch_kite_tale(tab)
   expect is_film_in_window(tab, height)
 }
-
-fn scroll_to_foot(tab: BrowserTab) { tab.scroll_by(css("html"), 0.0, 5000.0) }
 
 // It waits first, so that a film which is shown and then scrolled away again doesn't count.
 fn starts_in_view(tab: BrowserTab, window_height: Int) -> Bool {
@@ -197,7 +197,7 @@ fn press_from_foot(tab: BrowserTab, button: Str) {
 test "however the film is started, it's in view, and then lets the page be scrolled away" {
   set_time_limit(5m)
   (start, (width, height)) = (each(Start.all), each((768, 1024), (844, 390)))
-  tab = open_sized(nine.replace("-tangle", ""), width, height)
+  tab = open_sized(one_short_of_nine, width, height)
   tab.click("The bell is ringing")
   press_from_foot(tab, "The tangle")
   if start != :last_choice { scroll_to_foot(tab) }
@@ -221,8 +221,7 @@ test "however the film is started, it's in view, and then lets the page be scrol
     :forward_to_the_same_tale => {
       tab.click("Scene 8: The alarm clock")
       tab.click("Move earlier")
-      tab.click("Album 1/4")
-      tab.click("Watch: Pip lets go of a kite")
+      watch_kite_tale(tab)
       scroll_to_foot(tab)
       tab.back()
       tab.forward()
@@ -253,7 +252,7 @@ test "however the film is started, it's in view, and then lets the page be scrol
 
 test "a reload leaves an unfinished tale where it was scrolled to" {
   set_time_limit(120s)
-  tab = open_sized("/?tale=rocket_piano-shunt-top_note", 768, 1024)
+  tab = open_sized(two_frames, 768, 1024)
   scroll_to_foot(tab)
   at_foot = tab.bounding_box(css("main"))
   tab.reload()
@@ -264,12 +263,11 @@ test "a reload leaves an unfinished tale where it was scrolled to" {
 test "Back to the same tale doesn't start its film again, and shows it if it's playing" {
   set_time_limit(120s)
   is_paused = each(false, true)
-  tab = open_sized(steps.one_short_of_nine, 768, 1024)
+  tab = open_sized(one_short_of_nine, 768, 1024)
   explain(tab, "The bell is ringing", "The tangle")
   tab.click("Scene 8: The alarm clock")
   tab.click("Move earlier")
-  tab.click("Album 1/4")
-  tab.click("Watch: Pip lets go of a kite")
+  watch_kite_tale(tab)
   wait(7s)
   if is_paused { tab.click("Pause") }
   scroll_to_foot(tab)

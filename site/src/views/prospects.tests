@@ -1,5 +1,5 @@
 import test_tabs { BrowserTab, css, open_tab }
-import ../steps { explain, standing }
+import ../steps { explain, scores, standing }
 
 with test_tabs
 
@@ -64,8 +64,7 @@ test "a hint opens loose end 1 and chooses nothing, and following the hints earn
 
   expect tab.address()
     == "/?tale=catapult-reflection-fright-rescue-sluice_rope-inspection-bless_you-current"
-  tab.click("Album 1/4")
-  expect tab.texts(css(".score")) == ["Not yet told", "Not yet told", "Not yet told", "8 causes ★"]
+  expect scores(tab, 1) == ["Not yet told", "Not yet told", "Not yet told", "8 causes ★"]
 }
 
 test "a hint is for the picked fact, and another replaces it" {

@@ -4,7 +4,7 @@ import ../link
 import ../rules/facts { Thing }
 import ../rules/samples { rolled }
 import ../rules/tale { Tale }
-import ../steps { explain, oddities }
+import ../steps { explain, oddities, two_frames }
 
 with test_tabs
 
@@ -59,7 +59,7 @@ test "the accidental duet leaves one piano in the town, and the other in a frame
 }
 
 test "a rolling car and a quarrel send the goat in the car and the engagement to frames" {
-  tab = open_tab("/?tale=rocket_piano-shunt-top_note")
+  tab = open_tab(two_frames)
   tab.resize(each(1280, 390), 800)
   expect in_town(tab, :rivals) == [:quarrel] and in_town(tab, :car) == [:car_rolling]
   expect in_town(tab, :goat) == []
@@ -202,7 +202,7 @@ fn is_left_of(left: BoundingBox, right: BoundingBox) -> Bool { left.x + left.wid
 
 test "the frames fit under the town, and hide neither each other nor their own pictures" {
   set_time_limit(120s)
-  tab = open_tab("/?tale=rocket_piano-shunt-top_note")
+  tab = open_tab(two_frames)
   wait(2s)
   for (width, height) in [(320, 640), (390, 800), (740, 360), (900, 800), (1280, 800)] {
     tab.resize(width, height)
@@ -256,7 +256,7 @@ test "on a phone, a touch on a frame picks its fact, and the frames don't cover 
   tab = open_blank_tab()
   tab.add_touch_screen()
   tab.resize(390, 700)
-  tab.visit("/?tale=rocket_piano-shunt-top_note")
+  tab.visit(two_frames)
   wait(2s)
   tab.scroll_by(css("html"), 0.0, 600.0)
   tab.finger_down(css(".frame:nth-child(2)"), 30.0, 30.0)

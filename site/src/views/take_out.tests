@@ -1,5 +1,5 @@
 import test_tabs { BrowserTab, css, open_blank_tab, open_tab, role, wait }
-import ../steps { explain, listed, nine, standing, take_out }
+import ../steps { explain, listed, nine, scores, standing, take_out }
 
 with test_tabs
 
@@ -25,8 +25,7 @@ test "a tale of nine is worked down to eight" {
   expect tab.texts(css("button.loose-end .sentence")) == ["The mayor is actually awake"]
   expect tab.count(css(".cinema")) == 0 and tab.is_visible("Album 0/4")
   explain(tab, "The mayor is actually awake", "A one-gun salute")
-  tab.click("Album 1/4")
-  expect tab.texts(css(".score")) == ["Not yet told", "8 causes ★", "Not yet told", "Not yet told"]
+  expect scores(tab, 1) == ["Not yet told", "8 causes ★", "Not yet told", "Not yet told"]
 }
 
 test "a cause that another still needs stays, and the new link opens" {
@@ -111,13 +110,13 @@ test "a cause is taken out by touch, and the question fits a phone" {
   expect tab.address() == "/?tale=mother-floating_gate-alarm_clock-cloudburst-lantern-tangle"
 }
 
-test "the longest tale there is can be taken apart, and put back by Undo" {
+test "a tale of 16 causes, the most there can be, is taken apart and put back by Undo" {
   set_time_limit(120s)
-  longest = "/?tale=catapult-anthem-current-piracy-sluice_rope-sting-launch-brick-alarm_clock-bullseye-bunting-own_goal-captive_audience-standoff-wrong_time-unattended"
-  tab = open_tab(longest)
+  sixteen = "/?tale=catapult-anthem-current-piracy-sluice_rope-sting-launch-brick-alarm_clock-bullseye-bunting-own_goal-captive_audience-standoff-wrong_time-unattended"
+  tab = open_tab(sixteen)
   expect tab.texts(css(".board h2 small")) == ["16 causes"]
   for cause in [title(:catapult), title(:piracy), title(:captive_audience)] { take_out(tab, cause) }
   expect listed(tab).size == 3 and tab.count(css(".knot")) == 0
   for _ in 0..3 { tab.click("Undo") }
-  expect tab.address() == longest and tab.is_visible("Album 0/4")
+  expect tab.address() == sixteen and tab.is_visible("Album 0/4")
 }
