@@ -1,36 +1,18 @@
 // A button that's reached by keyboard can be seen.
-import test_tabs { BoundingBox, BrowserTab, css, wait }
-import ./steps { longest, nine, open_sized, scroll_to_foot, two_frames }
+import test_tabs { BrowserTab, css, wait }
+import ./steps { is_in_view, longest, nine, open_sized, scroll_to_foot, two_frames }
 
 with test_tabs
 
-const focused = css(":focus")
-
-// The browser scrolls by whole pixels, so an edge may be out by half of one.
-fn is_within(inner: BoundingBox, outer: BoundingBox) -> Bool {
-  inner.x >= outer.x - 0.5
-    and inner.y >= outer.y - 0.5
-    and inner.x + inner.width <= outer.x + outer.width + 0.5
-    and inner.y + inner.height <= outer.y + outer.height + 0.5
-}
-
-// Whether nothing cuts off or covers any of the button that has the focus.
-fn is_in_view(tab: BrowserTab, width: Int, height: Int) -> Bool {
+// This gives the page time to scroll.
+fn press(tab: BrowserTab, key: Str) {
+  tab.press(key)
   wait(50ms)
-
-  // The boxes that scroll it come first, and the button is last.
-  boxes = tab.bounding_boxes(css(":is(.cork, .panel):focus-within, :focus"))
-  button = boxes[boxes.size - 1]
-  window = BoundingBox { x: 0.0, y: 0.0, width: F64(width), height: F64(height) }
-  covers = css(":is(.stage, .more, .toast):not(:focus-within)")
-  is_within(button, window)
-    and boxes.all(box => is_within(button, box))
-    and (tab.count(covers) == 0 or not tab.bounding_boxes(covers).any(it => it.overlaps(button)))
 }
 
 fn press_until(tab: BrowserTab, key: Str, target: Str) {
   for _ in 0..50 {
-    tab.press(key)
+    press(tab, key)
     if tab.is_focused(target) { return }
   }
 
@@ -46,7 +28,7 @@ test "a card that's reached by Tab is clear of the board's arrows" {
   tab = open_sized(tale, 390, 844)
   tab.focus("The chain of causes")
   press_until(tab, "tab", card)
-  expect is_in_view(tab, 390, 844)
+  expect is_in_view(tab, ":focus", 390, 844)
 }
 
 // Tabs from `first` to the board's last card and back, and names each button that wasn't in view.
@@ -55,11 +37,11 @@ fn hidden_on_the_way(tab: BrowserTab, first: Str, width: Int, height: Int) -> Li
   tab.focus(first)
   for (key, end) in [("tab", css(".knot:nth-last-child(2) button")), ("shift+tab", first)] {
     while not tab.is_focused(end) {
-      tab.press(key)
+      press(tab, key)
       if tab.count(css("button:focus")) == 0 { continue }
-      name = tab.name_of(focused)
+      name = tab.name_of(css(":focus"))
       if tab.count(css(".knot :focus")) > 0 { cards.add(name) }
-      if not is_in_view(tab, width, height) { hidden.push("{key} to {name}") }
+      if not is_in_view(tab, ":focus", width, height) { hidden.push("{key} to {name}") }
     }
   }
 
@@ -101,18 +83,18 @@ test "on a phone, Shift+Tab from the board keeps each button below the film" {
   tab = open_sized(nine, width, height)
   tab.click("Pause")
   press_until(tab, "tab", "Take out: Special delivery")
-  tab.press("shift+tab")
+  press(tab, "shift+tab")
   expect tab.is_focused("The chain of causes")
   scenes = tab.texts(css(".scene span"))
   for i, title in reverse scenes {
-    tab.press("shift+tab")
-    expect tab.is_focused("Scene {i + 1}: {title}") and is_in_view(tab, width, height)
+    press(tab, "shift+tab")
+    expect tab.is_focused("Scene {i + 1}: {title}") and is_in_view(tab, ":focus", width, height)
   }
 
   expect scenes.size == 11 and tab.bounding_box(css(".cinema")).y == 3.0
   for button in ["Copy link", "Explain it another way"] {
-    tab.press("shift+tab")
-    expect tab.is_focused(button) and is_in_view(tab, width, height)
+    press(tab, "shift+tab")
+    expect tab.is_focused(button) and is_in_view(tab, ":focus", width, height)
   }
 }
 
@@ -141,8 +123,8 @@ test "the notice that the link was copied doesn't cover the buttons that come ne
   tab.click("Pause")
   tab.press_in("Copy link", "enter")
   for _ in 0..7 {
-    tab.press("tab")
-    expect tab.count(css(".toast")) == 1 and is_in_view(tab, 320, 568)
+    press(tab, "tab")
+    expect tab.count(css(".toast")) == 1 and is_in_view(tab, ":focus", 320, 568)
   }
 }
 
@@ -151,7 +133,7 @@ test "a tall cause is wholly in view, in a window that has only just room for it
   tab = open_sized(two_frames, 320, 490)
   tab.click(css(".loose-ends li:first-child button"))
   press_until(tab, "tab", "The emergency anthem")
-  expect is_in_view(tab, 320, 490)
+  expect is_in_view(tab, ":focus", 320, 490)
 }
 
 // A window of 320 has this width beside its scroll bar.
@@ -161,8 +143,9 @@ test "the film doesn't grow over the button that has the focus, when a subtitle 
   tab.focus("The chain of causes")
   var heights = List<F64>()
   for _ in 0..18 {
-    for key in ["shift+tab", "enter"] { tab.press(key) }
-    expect is_in_view(tab, 305, 568)
+    tab.press("shift+tab")
+    press(tab, "enter")
+    expect is_in_view(tab, ":focus", 305, 568)
     heights.push(tab.bounding_box(css(".cinema")).height)
   }
 

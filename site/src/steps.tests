@@ -1,5 +1,5 @@
 // Steps and questions that the page tests share.
-import test_tabs { BrowserTab, css, open_blank_tab }
+import test_tabs { BoundingBox, BrowserTab, css, open_blank_tab }
 import ./rules/facts { Fact }
 
 pub const kite_tale =
@@ -64,3 +64,30 @@ pub fn listed(tab: BrowserTab) -> List<Text> { tab.texts(css(".loose-ends .sente
 
 // The best still possible from the sandwich, the kite, the ball and the sneeze.
 pub fn standing(tab: BrowserTab) -> List<Text> { tab.texts(css(".standing .best")) }
+
+// Whether nothing cuts off or covers any of the element, in a window of this size. The browser
+// scrolls by whole pixels, so the element's foot may be out by less than half of one. So may its
+// top, if it `is_flush` with the top of the window.
+pub fn is_in_view(
+  tab: BrowserTab,
+  selector: Str,
+  width: Int,
+  height: Int,
+  is_flush: Bool = false,
+) -> Bool {
+  // The boxes that scroll the element come first, and it's last.
+  boxes = tab.bounding_boxes(css(":is(.cork, .panel):has({selector}), {selector}"))
+  element = boxes[boxes.size - 1]
+  window = BoundingBox { x: 0.0, y: 0.0, width: F64(width), height: F64(height) }
+  top = if is_flush { element.y.round() } else { element.y }
+  is_cut_off = (boxes[..boxes.size - 1] + [window]).any(
+    box => element.x < box.x
+      or element.x + element.width > box.x + box.width
+      or top < box.y
+      or element.y + element.height >= box.y + box.height + 0.5
+  )
+
+  covers = css(":is(.stage, .more, .toast):not({selector}, :has({selector}))")
+  is_covered = tab.count(covers) > 0 and tab.bounding_boxes(covers).any(it => it.overlaps(element))
+  not is_cut_off and not is_covered
+}

@@ -1,5 +1,5 @@
 import test_tabs { BrowserTab, css, open_tab, role, wait }
-import ../steps { explain, longest, nine, open_sized, two_frames }
+import ../steps { explain, is_in_view, longest, nine, open_sized, scroll_to_foot, two_frames }
 
 with test_tabs
 
@@ -52,22 +52,22 @@ fn arrows(tab: BrowserTab) -> List<Str> {
   [left, right].filter(arrow => tab.is_visible(arrow))
 }
 
-fn is_in_full_view(tab: BrowserTab, label: Str) -> Bool {
-  (card, cork) = (tab.bounding_box(css(".knot", showing: label)), tab.bounding_box(css(".cork")))
-  cork.x <= card.x and card.x + card.width <= cork.x + cork.width
-}
+const first_card = ".knot:first-of-type"
+const last_card = ".knot:last-of-type"
 
 test "a board that's wider than its box has an arrow at each side that has more" {
   set_time_limit(120s)
   tab = open_tab(two_frames)
   tab.resize(390, 800)
-  expect arrows(tab) == [right] and not is_in_full_view(tab, "Morning")
+  scroll_to_foot(tab)
+  expect tab.texts(css("{last_card} .label")) == ["Morning"]
+  expect arrows(tab) == [right] and not is_in_view(tab, last_card, 390, 800)
   expect not tab.overflows_horizontally(css("html"))
   for _ in 0..5 {
     if arrows(tab).has(right) { tab.click(right) }
   }
 
-  expect arrows(tab) == [left] and is_in_full_view(tab, "Morning")
+  expect arrows(tab) == [left] and is_in_view(tab, last_card, 390, 800)
   tab.resize(1280, 800)
   expect arrows(tab) == []
 }
@@ -76,13 +76,16 @@ test "the arrows work by keyboard, and one that goes leaves the focus on the boa
   set_time_limit(120s)
   tab = open_tab(nine)
   tab.resize(390, 800)
-  for (arrow, other, end) in [(right, left, "Morning"), (left, right, "Pip lets go of a kite")] {
+  scroll_to_foot(tab)
+  expect tab.texts(css(":is({first_card}, {last_card}) .label"))
+    == ["Pip lets go of a kite", "Morning"]
+  for (arrow, other, end) in [(right, left, last_card), (left, right, first_card)] {
     expect arrows(tab) == [arrow]
     tab.focus(arrow)
     tab.press("enter")
     expect arrows(tab) == [left, right]
     tab.press("enter")
-    expect arrows(tab) == [other] and is_in_full_view(tab, end)
+    expect arrows(tab) == [other] and is_in_view(tab, end, 390, 800)
     expect tab.is_focused("The chain of causes")
   }
 }

@@ -1,7 +1,7 @@
 import test_tabs { BrowserTab, css, open_tab, wait }
 import ../steps {
-  explain, kite_tale, listed, nine, oddities, one_short_of_nine, open_sized, scroll_to_foot,
-  subtitle, take_out, two_frames, watch_kite_tale,
+  explain, is_in_view, kite_tale, listed, nine, oddities, one_short_of_nine, open_sized,
+  scroll_to_foot, subtitle, take_out, two_frames, watch_kite_tale,
 }
 
 with test_tabs
@@ -101,9 +101,8 @@ test "a scene opens on what its event needs, before the event happens" {
   expect oddities(tab) == [:flood, :fireworks] and tab.texts(css(".stage .noise")) == ["Pop!"]
 }
 
-fn is_film_in_window(tab: BrowserTab, window_height: Int) -> Bool {
-  film = tab.bounding_box(css(".cinema"))
-  film.y.round() >= 0.0 and (film.y + film.height).round() <= F64(window_height)
+fn shows_film(tab: BrowserTab, width: Int, height: Int) -> Bool {
+  is_in_view(tab, ".cinema", width, height, is_flush: true)
 }
 
 test "on a phone that's held sideways, the film is in view when it starts" {
@@ -111,7 +110,7 @@ test "on a phone that's held sideways, the film is in view when it starts" {
   tab.resize(844, 390)
   tab.click("Undo")
   explain(tab, "The mayor is actually awake", "A one-gun salute")
-  expect is_film_in_window(tab, 390)
+  expect shows_film(tab, 844, 390)
 }
 
 test "the whole film is in view whenever it's asked for, whatever the window's shape" {
@@ -121,19 +120,19 @@ test "the whole film is in view whenever it's asked for, whatever the window's s
   tab.resize(width, height)
   tab.click("Undo")
   explain(tab, "Explain: The mayor is actually awake", "A one-gun salute")
-  expect is_film_in_window(tab, height)
+  expect shows_film(tab, width, height)
   tab.click("Scene 9: A raft for four hands")
-  expect is_film_in_window(tab, height)
+  expect shows_film(tab, width, height)
   watch_kite_tale(tab)
-  expect is_film_in_window(tab, height)
+  expect shows_film(tab, width, height)
 }
 
 // It waits first, so that a film which is shown and then scrolled away again doesn't count.
-fn starts_in_view(tab: BrowserTab, window_height: Int) -> Bool {
+fn starts_in_view(tab: BrowserTab, width: Int, height: Int) -> Bool {
   wait(0.5s)
   subtitle(tab) == "8:00 pm Pip lets go of a kite"
     and tab.is_visible("Pause")
-    and is_film_in_window(tab, window_height)
+    and shows_film(tab, width, height)
 }
 
 test "Back to a finished tale starts its film in view" {
@@ -143,7 +142,7 @@ test "Back to a finished tale starts its film in view" {
   scroll_to_foot(tab)
   take_out(tab, "The alarm clock")
   tab.back()
-  expect tab.address() == nine and starts_in_view(tab, height)
+  expect tab.address() == nine and starts_in_view(tab, width, height)
 }
 
 test "Forward to a finished tale starts its film in view" {
@@ -155,7 +154,7 @@ test "Forward to a finished tale starts its film in view" {
   tab.back()
   scroll_to_foot(tab)
   tab.forward()
-  expect starts_in_view(tab, 1024)
+  expect starts_in_view(tab, 768, 1024)
 }
 
 test "a reload starts the film in view, and it can then be scrolled away for good" {
@@ -165,10 +164,10 @@ test "a reload starts the film in view, and it can then be scrolled away for goo
   tab.click("Move earlier")
   scroll_to_foot(tab)
   tab.reload()
-  expect starts_in_view(tab, 1024) and tab.is_visible("Scene 7: The alarm clock")
+  expect starts_in_view(tab, 768, 1024) and tab.is_visible("Scene 7: The alarm clock")
   scroll_to_foot(tab)
   at_foot = tab.bounding_box(css(".board"))
-  expect not is_film_in_window(tab, 1024)
+  expect not shows_film(tab, 768, 1024)
   wait(14s)
   expect tab.texts(css(".scene[aria-current] span")) == ["The tangle"]
   expect tab.bounding_box(css(".board")) == at_foot
@@ -244,10 +243,10 @@ test "however the film is started, it's in view, and then lets the page be scrol
     }
   }
 
-  expect starts_in_view(tab, height)
+  expect starts_in_view(tab, width, height)
   scroll_to_foot(tab)
   wait(1s)
-  expect not is_film_in_window(tab, height)
+  expect not shows_film(tab, width, height)
 }
 
 test "a reload leaves an unfinished tale where it was scrolled to" {
@@ -278,6 +277,6 @@ test "Back to the same tale doesn't start its film again, and shows it if it's p
     wait(1m)
     expect tab.is_visible("Play") and subtitle(tab) == "8:01 pm Special delivery"
   } else {
-    expect tab.is_visible("Pause") and is_film_in_window(tab, 1024)
+    expect tab.is_visible("Pause") and shows_film(tab, 768, 1024)
   }
 }

@@ -1,5 +1,5 @@
 import test_tabs { BrowserTab, css, open_tab }
-import ../steps { explain, scores, standing }
+import ../steps { explain, is_in_view, scores, standing }
 
 with test_tabs
 
@@ -109,28 +109,21 @@ test "a screen reader is told which cause is marked" {
   expect tab.has_text(css("#effects-catapult"), "Hint for the sneeze")
 }
 
-// On a phone, the stage stays at the top of the window and hides what's under it.
-fn is_in_view(tab: BrowserTab, target: Str) -> Bool {
-  box = tab.bounding_box(target)
-  box.y >= 0.0
-    and (box.y + box.height).round() <= 700.0
-    and not box.overlaps(tab.bounding_box(css(".stage")))
-}
-
 test "a marked cause comes into view, and the numbers do once it's chosen" {
   set_time_limit(120s)
   tab = open_tab("/")
-  tab.resize(each(390, 1280), 700)
+  width = each(390, 1280)
+  tab.resize(width, 700)
   tab.click("Pin 2: A goat is in the mayor’s car")
   tab.click(sneeze_hint)
-  expect is_in_view(tab, css(".cause.hinted"))
+  expect is_in_view(tab, ".cause.hinted", width, 700)
   tab.click(css(".cause.hinted"))
-  expect is_in_view(tab, css(".standing")) and is_in_view(tab, css(".panel h2"))
+  expect is_in_view(tab, ".standing", width, 700) and is_in_view(tab, ".panel h2", width, 700)
 }
 
 test "a double click on a hint doesn't choose the cause that scrolls under it" {
   tab = open_tab("/")
-  expect is_in_view(tab, kite_hint)
+  expect is_in_view(tab, "[aria-label='{kite_hint}']", 1280, 700)
   tab.double_click(kite_hint)
   expect marked(tab) == ["A raft for four hands", "Hint for the kite"] and tab.address() == "/"
 }
