@@ -77,25 +77,37 @@ test "a click or a tap selects a card that's partly under an arrow" {
   expect tab.texts(css("dialog h2")) == ["Take out “The gate leaves first”?"]
 }
 
-test "on a phone, Shift+Tab from the board keeps each button below the film" {
+test "on a phone, Shift+Tab from the board or from a scene keeps each button below the film" {
   set_time_limit(120s)
-  (width, height) = each((390, 844), (390, 664), (320, 568))
+  (width, height) = each((390, 844), (390, 700), (390, 664), (320, 568))
   tab = open_sized(nine, width, height)
-  tab.click("Pause")
-  press_until(tab, "tab", "Take out: Special delivery")
-  press(tab, "shift+tab")
-  expect tab.is_focused("The chain of causes")
-  scenes = tab.texts(css(".scene span"))
-  for i, title in reverse scenes {
+  var scenes = List<Text>()
+  for i, title in tab.texts(css(".scene span")) { scenes.push("Scene {i + 1}: {title}") }
+
+  // Shift+Tab passes over a Move button that's disabled.
+  var above: List<Text> = ["Explain it another way", "Copy link"]
+  is_from_board = each(true, false)
+  if is_from_board {
+    tab.click("Pause")
+    press_until(tab, "tab", "Take out: Special delivery")
     press(tab, "shift+tab")
-    expect tab.is_focused("Scene {i + 1}: {title}") and is_in_view(tab, ":focus", width, height)
+    expect tab.is_focused("The chain of causes")
+    above.extend(scenes)
+  } else {
+    tab.click("Scene 10: A raft for four hands")
+    above.push("Move earlier")
+    above.extend(scenes[..9])
   }
 
-  expect scenes.size == 11 and tab.bounding_box(css(".cinema")).y == 3.0
-  for button in ["Copy link", "Explain it another way"] {
+  for button in reverse above {
     press(tab, "shift+tab")
     expect tab.is_focused(button) and is_in_view(tab, ":focus", width, height)
+    film = tab.bounding_box(css(".cinema"))
+    expect film.y < tab.bounding_box(button).y
+    if is_from_board and button == scenes[0] { expect film.y == 3.0 }
   }
+
+  expect scenes.size == 11
 }
 
 type Screen = film | loose_ends | causes

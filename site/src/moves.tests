@@ -229,17 +229,6 @@ test "a scene is moved by keyboard, and the focus stays near when it can go no f
   expect tab.is_focused("Move earlier")
 }
 
-test "on a phone, the film doesn't hide a button that has the focus" {
-  set_time_limit(120s)
-  tab = open_tab(nine)
-  tab.resize(390, 700)
-  tab.click("Scene 10: A raft for four hands")
-  for _ in 0..10 { tab.press("shift+tab") }
-  film = tab.bounding_box(css(".cinema"))
-  expect tab.is_focused("Move earlier")
-  expect tab.bounding_box("Move earlier").y >= film.y + film.height
-}
-
 test "each click of a double click moves the scene" {
   set_time_limit(120s)
   tab = open_tab(nine)

@@ -1,5 +1,5 @@
 import test_tabs { BrowserTab, css, open_tab }
-import ../steps { explain, kite_tale, listed, one_short_of_nine, scores, watch_kite_tale }
+import ../steps { explain, kite_tale, listed, scores, watch_kite_tale }
 
 with test_tabs
 
@@ -139,16 +139,6 @@ test "a starred tale outlasts the records beside it that can't be read" {
   expect scores(tab, 2) == ["Not yet told", "8 causes ★", "Not yet told", "8 causes ★"]
 }
 
-test "saved text that isn't an album is set aside when the next tale starts a new one" {
-  set_time_limit(120s)
-  saved = each("not JSON", `{"best":7}`, "[" + starred_sneeze + "]", `{"best":[` + starred_sneeze)
-  tab = open_with_album(saved)
-  expect scores(tab, 0).all(score => score == "Not yet told")
-  finish_with_salute(tab)
-  expect scores(tab, 1) == ["Not yet told", "8 causes ★", "Not yet told", "Not yet told"]
-  expect tab.stored(:local, "album.unread") == saved
-}
-
 // The page reads with the browser's own parser, which the tests of the rules don't.
 test "a starred tale outlasts an entry that strains the JSON reader" {
   set_time_limit(120s)
@@ -167,33 +157,26 @@ test "a starred tale outlasts an entry that strains the JSON reader" {
 
 const readme: [u8] = embed "../../../README.md"
 
-// Finishes a tale over a spoiled album, and gives the name that the old text is then kept under.
-fn name_after_saving_over(saved: Str) -> Text {
-  tab = open_with_album(saved)
-  tab.visit(one_short_of_nine)
-  expect tab.is_visible("Album 0/4")
-  explain(tab, "The bell is ringing", "The tangle")
-  expect tab.is_visible("Album 1/4")
-  tab.stored_keys(:local).first_where(name => tab.stored(:local, name) == saved)
-    else panic("the old text is lost")
-}
-
-test "a spoiled album is kept under a name that the README gives" {
+test "a spoiled album shows as an empty one, and is then kept under a name that the README gives" {
   set_time_limit(120s)
-  (saved, name) = each(("not json", "album.unread"), (`{"best":null}`, "album.replaced"))
-  expect name_after_saving_over(saved) == name and readme.contains("`{name}`")
-}
-
-test "whatever is saved in place of an album, the README says where to find it" {
-  set_time_limit(120s)
-  saved = each(
-    starred_sneeze,
-    "null",
-    "7",
-    `"album"`,
-    `{"worst":[` + starred_sneeze + "]}",
-    `{"best":` + starred_sneeze + "}",
-    `{"best":[7]}`,
+  (saved, name) = each(
+    ("not JSON", "album.unread"),
+    ("not json", "album.unread"),
+    ("null", "album.unread"),
+    ("7", "album.unread"),
+    (`"album"`, "album.unread"),
+    ("[" + starred_sneeze + "]", "album.unread"),
+    (`{"best":[` + starred_sneeze, "album.unread"),
+    (`{"best":7}`, "album.unread"),
+    (`{"best":` + starred_sneeze + "}", "album.unread"),
+    (`{"best":null}`, "album.replaced"),
+    (`{"best":[7]}`, "album.replaced"),
+    (`{"worst":[` + starred_sneeze + "]}", "album.replaced"),
+    (starred_sneeze, "album.replaced"),
   )
-  expect readme.contains("`{name_after_saving_over(saved)}`")
+  tab = open_with_album(saved)
+  expect scores(tab, 0).all(score => score == "Not yet told")
+  finish_with_salute(tab)
+  expect scores(tab, 1) == ["Not yet told", "8 causes ★", "Not yet told", "Not yet told"]
+  expect tab.stored(:local, name) == saved and readme.contains("`{name}`")
 }

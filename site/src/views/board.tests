@@ -104,26 +104,18 @@ test "the arrows follow the board as it grows, shrinks, and scrolls to the focus
   expect arrows(tab).has(left)
 }
 
-// The board has a border of one pixel.
-fn width_lost(tab: BrowserTab) -> F64 {
-  boxes = tab.bounding_boxes(css(".board, .cork"))
-  boxes[0].width - 2.0 - boxes[1].width
-}
-
-// A window of 320 has this width beside its scroll bar.
-test "the cards have the board's whole width, though its heading takes two lines" {
-  set_time_limit(120s)
-  expect width_lost(open_sized(longest, 305, 800)) == 0.0
-}
-
 test "in any window, the board's heading, its note and its cards each have a row to themselves" {
   set_time_limit(5m)
-  tab = open_sized(each(longest, two_frames), 400, 800)
-  for width in List.filled_by(24, i => 285 + 5 * i) + [600, 900, 1280] {
+
+  // A window of 320 has this width beside its scroll bar, and the heading then takes two lines.
+  tab = open_sized(each(longest, two_frames), 305, 800)
+  for width in [305] + List.filled_by(24, i => 285 + 5 * i) + [600, 900, 1280] {
     tab.resize(width, 800)
     [board, heading, count, note, cork] = tab.bounding_boxes(
       css(".board, .board h2, .board h2 small, .board > p, .cork")
     ) else panic("the board has one of each")
+
+    // The board has a border of one pixel.
     expect cork.width == board.width - 2.0
       and not tab.overflows_horizontally(css("html, .board h2"))
     expect not count.overlaps(note) and not heading.overlaps(note) and not note.overlaps(cork)

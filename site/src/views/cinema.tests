@@ -135,28 +135,6 @@ fn starts_in_view(tab: BrowserTab, width: Int, height: Int) -> Bool {
     and shows_film(tab, width, height)
 }
 
-test "Back to a finished tale starts its film in view" {
-  set_time_limit(120s)
-  (width, height) = each((768, 1024), (820, 1180), (844, 390), (1366, 650))
-  tab = open_sized(nine, width, height)
-  scroll_to_foot(tab)
-  take_out(tab, "The alarm clock")
-  tab.back()
-  expect tab.address() == nine and starts_in_view(tab, width, height)
-}
-
-test "Forward to a finished tale starts its film in view" {
-  set_time_limit(120s)
-  tab = open_sized(nine, 768, 1024)
-  take_out(tab, "The alarm clock")
-  tab.click("Undo")
-  scroll_to_foot(tab)
-  tab.back()
-  scroll_to_foot(tab)
-  tab.forward()
-  expect starts_in_view(tab, 768, 1024)
-}
-
 test "a reload starts the film in view, and it can then be scrolled away for good" {
   set_time_limit(120s)
   tab = open_sized(nine, 768, 1024)
@@ -177,8 +155,10 @@ type Start =
   | link
   | reload
   | back
+  | back_after_a_take_out
   | back_to_a_shorter_page
   | forward
+  | forward_to_an_undo
   | forward_to_the_same_tale
   | undo
   | last_choice
@@ -193,12 +173,28 @@ fn press_from_foot(tab: BrowserTab, button: Str) {
   tab.press("enter")
 }
 
-test "however the film is started, it's in view, and then lets the page be scrolled away" {
-  set_time_limit(5m)
-  (start, (width, height)) = (each(Start.all), each((768, 1024), (844, 390)))
+// Each start is tried on a tablet and on a phone that's held sideways, and one in two more windows.
+fn starts_and_windows() -> List<(Start, Int, Int)> {
+  Start.all.flat_map(start => [(start, 768, 1024), (start, 844, 390)])
+    + [(Start.back_after_a_take_out, 820, 1180), (Start.back_after_a_take_out, 1366, 650)]
+}
+
+// Gets to `nine` by its link or by its last choice, whichever the start goes on from.
+fn before_start(start: Start, width: Int, height: Int) -> BrowserTab {
+  if start is :back_after_a_take_out | :forward_to_an_undo {
+    return open_sized(nine, width, height)
+  }
+
   tab = open_sized(one_short_of_nine, width, height)
   tab.click("The bell is ringing")
   press_from_foot(tab, "The tangle")
+  tab
+}
+
+test "however the film is started, it's in view, and then lets the page be scrolled away" {
+  set_time_limit(5m)
+  (start, width, height) = each(starts_and_windows())
+  tab = before_start(start, width, height)
   if start != :last_choice { scroll_to_foot(tab) }
   match start {
     :last_choice => {}
@@ -208,6 +204,11 @@ test "however the film is started, it's in view, and then lets the page be scrol
       press_from_foot(tab, "Start over")
       tab.back()
     }
+    :back_after_a_take_out => {
+      take_out(tab, "The alarm clock")
+      tab.back()
+      expect tab.address() == nine
+    }
     :back_to_a_shorter_page => {
       press_from_foot(tab, "Start over")
       tab.resize(width - 60, height)
@@ -215,6 +216,14 @@ test "however the film is started, it's in view, and then lets the page be scrol
     }
     :forward => {
       tab.back()
+      tab.forward()
+    }
+    :forward_to_an_undo => {
+      take_out(tab, "The alarm clock")
+      tab.click("Undo")
+      scroll_to_foot(tab)
+      tab.back()
+      scroll_to_foot(tab)
       tab.forward()
     }
     :forward_to_the_same_tale => {
