@@ -100,7 +100,8 @@ pub fn tableau(facts: [Fact]) -> Shot {
 // Whether a loose end has something that the fact shows, at an earlier point of its night.
 fn is_later(fact: Fact, loose: [Fact]) -> Bool {
   loose.any(
-    other => other.precedes(fact) or (fact == :goat_in_car and other.precedes(:car_on_bank))
+    other => other.is_earlier_than(fact)
+      or (fact == :goat_in_car and other.is_earlier_than(:car_on_bank))
   )
 }
 
@@ -112,7 +113,7 @@ fn earliest_of(loose: [Fact]) -> List<Fact> {
   claim fit_one_picture(result)
 
   prove every fact: Fact {
-    fact.thing != :car or fact == :car_on_bank or fact.precedes(:car_on_bank)
+    fact.thing != :car or fact == :car_on_bank or fact.is_earlier_than(:car_on_bank)
   }
 
   loose.filter(fact => not is_later(fact, loose))

@@ -10,14 +10,14 @@ import ./timeline { loose_ends }
 
 data Finished { mishap: Fact, causes: List<Event> }
 
-fn finishes(chosen: [Event]) -> List<Finished> {
+fn all_finished_tales(chosen: [Event]) -> List<Finished> {
   loose = loose_ends(chosen)
   options = loose
     .filter(fact => fact.kind == :odd)
     .map(fact => causes_of(fact).filter(cause => clash(chosen, cause) is none))
   next = options.min_by(causes => causes.size)
     else return [Finished { mishap: loose[0], causes: chosen }]
-  next.flat_map(cause => finishes(chosen + [cause]))
+  next.flat_map(cause => all_finished_tales(chosen + [cause]))
 }
 
 fn Finished.has_all(self, wanted: [Event]) -> Bool { wanted.all(cause => @causes.has(cause)) }
@@ -36,7 +36,7 @@ fn tales_to_try() -> List<Tale> {
 
 test "each number and hint is what the list of all finished tales gives" {
   set_time_limit(5m)
-  census = finishes([])
+  census = all_finished_tales([])
   for so_far in tales_to_try() {
     reachable = census.filter(finished => finished.has_all(so_far.choices))
     for mishap in mishaps {
@@ -54,7 +54,7 @@ test "each number and hint is what the list of all finished tales gives" {
 
 test "a dead end blames the first choice that no finished tale has along with the cause" {
   set_time_limit(5m)
-  census = finishes([])
+  census = all_finished_tales([])
   var blamed_early = 0
   for so_far in tales_to_try() {
     for (cause, misfit) in so_far.unexplained().flat_map(fact => so_far.ruled_out(fact)) {

@@ -12,7 +12,7 @@ test "an event says where each thing was before it moves it, and moves it to one
 
 test "an event moves a thing only forward through the table of facts" {
   for event in Event.all {
-    for made in event.makes { expect event.needs.any(need => need.precedes(made)) }
+    for made in event.makes { expect event.needs.any(need => need.is_earlier_than(made)) }
   }
 }
 

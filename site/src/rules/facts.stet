@@ -70,7 +70,9 @@ pub table Fact     | thing: Thing | kind: Kind | sentence: Str {
 }
 
 // Whether both are about one thing, and this is the earlier point of its night.
-pub fn Fact.precedes(self, other: Fact) -> Bool { @thing == other.thing and Int(self) < Int(other) }
+pub fn Fact.is_earlier_than(self, other: Fact) -> Bool {
+  @thing == other.thing and Int(self) < Int(other)
+}
 
 // These are the facts of the opening picture, which every tale has to end with.
 pub const morning: List<Fact> = [:piano_in_palm, :goat_in_car, :engaged]

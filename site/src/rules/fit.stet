@@ -72,8 +72,10 @@ fn are_at_odds(first: Event, second: Event) -> Bool {
 }
 
 // A search asks about the same pairs many thousands of times, so the build works out the answers.
-const at_odds = Event.all.map(first => Event.all.map(second => are_at_odds(first, second)))
-const precedes = Event.all.map(first => Event.all.map(second => must_precede(first, second)))
+const at_odds_table = Event.all.map(first => Event.all.map(second => are_at_odds(first, second)))
+
+const must_precede_table =
+  Event.all.map(first => Event.all.map(second => must_precede(first, second)))
 
 pub fn is_at_odds(chosen: [Event], cause: Event) -> Bool {
   claim every night: List<Event> {
@@ -82,7 +84,9 @@ pub fn is_at_odds(chosen: [Event], cause: Event) -> Bool {
 
   claim if not result and are_agreed(chosen) { are_agreed(chosen + [cause]) }
 
-  prove every other in chosen { at_odds[Int(cause)][Int(other)] == are_at_odds(cause, other) } by {
+  prove every other in chosen {
+    at_odds_table[Int(cause)][Int(other)] == are_at_odds(cause, other)
+  } by {
     tables_are_right(cause, other)
   }
 
@@ -92,7 +96,7 @@ pub fn is_at_odds(chosen: [Event], cause: Event) -> Bool {
     stay_agreed(chosen, cause)
   }
 
-  chosen.any(other => at_odds[Int(cause)][Int(other)])
+  chosen.any(other => at_odds_table[Int(cause)][Int(other)])
 }
 
 // Whether the cause agrees with the chosen events, without looking any further back.
@@ -104,13 +108,13 @@ pub fn fits(chosen: [Event], cause: Event) -> Bool {
   claim if result and are_agreed(chosen) { are_agreed(chosen + [cause]) }
 
   prove every a: Event {
-    every b: Event { precedes[Int(a)][Int(b)] == must_precede(a, b) }
+    every b: Event { must_precede_table[Int(a)][Int(b)] == must_precede(a, b) }
   } by {
     tables_are_right(a, b)
   }
 
   not is_at_odds(chosen, cause)
-    and not closes_loop(chosen, cause, (a, b) => precedes[Int(a)][Int(b)])
+    and not closes_loop(chosen, cause, (a, b) => must_precede_table[Int(a)][Int(b)])
 }
 
 // Returns how the cause contradicts the chosen events, if it doesn't fit.
@@ -139,11 +143,11 @@ pub fn find_whole_night(chosen: [Event]) -> List<Event>? {
     if completes(night, chosen) { result is not none }
   }
 
-  choices =
+  candidates_by_fact =
     loose_ends(chosen).filter(fact => fact.kind == :odd).map(fact => fitting_causes(chosen, fact))
 
   // Starting with the loose end that has the fewest causes finds a dead end soonest.
-  fewest = choices.min_by(causes => causes.size) else return in_time_order(chosen)
+  fewest = candidates_by_fact.min_by(causes => causes.size) else return in_time_order(chosen)
   for at, cause in fewest {
     invariant every night: List<Event> {
       if completes(night, chosen) {
@@ -173,7 +177,7 @@ fn fitting_causes(chosen: [Event], fact: Fact) -> List<Event> {
       any cause in night { cause.makes.has(fact) and not chosen.has(cause) }
     }
   } by {
-    goes_on(night, chosen, fact)
+    has_an_unchosen_cause(night, chosen, fact)
   }
 
   causes_of(fact).filter(cause => fits(chosen, cause))

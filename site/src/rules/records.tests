@@ -12,18 +12,18 @@ const in_eight: List<Event> = all_but_the_mayor + [Event.salute]
 const in_nine: List<Event> = all_but_the_mayor + [Event.alarm_clock, Event.tangle]
 
 // Every finished tale that begins with these choices, and adds no more than `spare` to them.
-fn finishes(choices: [Event], spare: Int) -> List<List<Event>> {
+fn finished_within(choices: [Event], spare: Int) -> List<List<Event>> {
   unexplained = loose_ends(choices).filter(fact => fact.kind == :odd)
   next = unexplained.first() else return [choices]
   if spare == 0 { return [] }
   causes_of(next)
     .filter(cause => clash(choices, cause) is none)
-    .flat_map(cause => finishes(choices + [cause], spare - 1))
+    .flat_map(cause => finished_within(choices + [cause], spare - 1))
 }
 
 test "each mishap can explain the morning in the fewest causes, and none can in fewer" {
   set_time_limit(120s)
-  shortest = finishes([], fewest_causes)
+  shortest = finished_within([], fewest_causes)
   expect shortest.all(choices => choices.size == fewest_causes)
   var records = Records {}
   for choices in shortest {

@@ -2,7 +2,8 @@
 import ./events { Event, causes_of }
 import ./facts { Fact, morning }
 import ./fit {
-  are_agreed, completes, fits, goes_on, in_time_order, is_at_odds, needs_another_mishap,
+  are_agreed, completes, fits, has_an_unchosen_cause, in_time_order, is_at_odds,
+  needs_another_mishap,
 }
 import ./timeline { is_explained, is_loose }
 
@@ -30,8 +31,8 @@ pub fn find_shortest(chosen: [Event], mishap: Fact, to_beat: Int) -> List<Event>
   }
 
   if chosen.size >= to_beat { return none }
-  choices = unexplained(chosen).map(fact => candidates(chosen, mishap, fact))
-  fewest = choices.min_by(causes => causes.size) else return in_time_order(chosen)
+  candidates_by_fact = unexplained(chosen).map(fact => candidates(chosen, mishap, fact))
+  fewest = candidates_by_fact.min_by(causes => causes.size) else return in_time_order(chosen)
   prove every cause in fewest {
     not needs_another_mishap(cause, mishap) and not chosen.has(cause)
   }
@@ -93,7 +94,7 @@ fn candidates(chosen: [Event], mishap: Fact, fact: Fact) -> List<Event> {
       any cause in night { cause.makes.has(fact) and not chosen.has(cause) }
     }
   } by {
-    goes_on(night, chosen, fact)
+    has_an_unchosen_cause(night, chosen, fact)
   }
 
   causes_by_fact[Int(fact)].filter(

@@ -261,7 +261,7 @@ pub fn Tale.hint(self, mishap: Fact, fact: Fact) -> Event? {
       completes(night, @choices) and any cause in causes { night.has(cause) }
     }
   } by {
-    settles(self, night, mishap, fact)
+    has_a_cause_or_is_the_mishap(self, night, mishap, fact)
   }
 
   for at, cause in causes {
@@ -402,7 +402,7 @@ pub proof fn is_met_at_the_end(tale: Tale, mishap: Fact, best: Int) {
     prove every night: List<Event> {
       if tale.can_end_as(night, mishap) { found == mishap }
     } by {
-      settles(tale, night, mishap, found)
+      has_a_cause_or_is_the_mishap(tale, night, mishap, found)
     }
 
     is_never_beaten(tale, tale, mishap)

@@ -34,11 +34,11 @@ pub spec fn completes(night: [Event], chosen: [Event]) -> Bool {
 }
 
 proof fn tables_are_right(first: Event, second: Event) {
-  claim at_odds[Int(first)][Int(second)] == are_at_odds(first, second)
-  claim precedes[Int(first)][Int(second)] == must_precede(first, second)
+  claim at_odds_table[Int(first)][Int(second)] == are_at_odds(first, second)
+  claim must_precede_table[Int(first)][Int(second)] == must_precede(first, second)
 
   prove Event.all[Int(first)] == first and Event.all[Int(second)] == second
-  prove precedes[Int(first)][Int(second)]
+  prove must_precede_table[Int(first)][Int(second)]
     == must_precede(Event.all[Int(first)], Event.all[Int(second)])
 }
 
@@ -197,7 +197,7 @@ proof fn stay_agreed(chosen: [Event], cause: Event) {
 }
 
 // A tidy night has a cause for each odd loose end of any part of it.
-pub proof fn goes_on(night: [Event], chosen: [Event], fact: Fact) {
+pub proof fn has_an_unchosen_cause(night: [Event], chosen: [Event], fact: Fact) {
   require completes(night, chosen) and fact.kind == :odd and is_loose(chosen, fact)
   claim any cause in night { cause.makes.has(fact) and not chosen.has(cause) }
 

@@ -155,7 +155,8 @@ proof fn is_what_is_sought(tale: Tale, night: [Event], mishap: Fact) {
   }
 }
 
-proof fn settles(tale: Tale, night: [Event], mishap: Fact, fact: Fact) {
+// Each loose end of a tale has a cause in any night that the tale can end as, or else begins it.
+proof fn has_a_cause_or_is_the_mishap(tale: Tale, night: [Event], mishap: Fact, fact: Fact) {
   require tale.can_end_as(night, mishap) and is_loose(tale.events, fact)
   claim if fact.kind == :odd {
     any cause in night { cause.makes.has(fact) }
