@@ -4,7 +4,7 @@ import ./events { Event, all_are_sensible, causes_of }
 import ./facts { Fact, Thing, mishaps_are_pips, morning }
 import ./timeline {
   holds_after, is_each_made_once, is_explained, is_in_order, is_in_place, is_loose, is_needed,
-  is_night_of, loose_ends,
+  is_night_of, loose_ends, needs_a_cause,
 }
 
 part proofs/fit
@@ -167,13 +167,13 @@ fn fitting_causes(chosen: [Event], fact: Fact) -> List<Event> {
   }
 
   claim every night: List<Event> {
-    if completes(night, chosen) and fact.kind == :odd and is_loose(chosen, fact) {
+    if completes(night, chosen) and needs_a_cause(chosen, fact) {
       any cause in result { night.has(cause) }
     }
   }
 
   prove every night: List<Event> {
-    if completes(night, chosen) and fact.kind == :odd and is_loose(chosen, fact) {
+    if completes(night, chosen) and needs_a_cause(chosen, fact) {
       any cause in night { cause.makes.has(fact) and not chosen.has(cause) }
     }
   } by {

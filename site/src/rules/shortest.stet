@@ -5,7 +5,7 @@ import ./fit {
   are_agreed, completes, fits, has_an_unchosen_cause, in_time_order, is_at_odds,
   needs_another_mishap,
 }
-import ./timeline { is_explained, is_loose }
+import ./timeline { is_explained, needs_a_cause }
 
 pub spec fn need_only(events: [Event], mishap: Fact) -> Bool {
   every event in events { not needs_another_mishap(event, mishap) }
@@ -62,9 +62,7 @@ pub fn find_shortest(chosen: [Event], mishap: Fact, to_beat: Int) -> List<Event>
 
 // The odd loose ends, with repeats, which is quicker than going through the table of facts.
 fn unexplained(chosen: [Event]) -> List<Fact> {
-  claim every fact: Fact {
-    result.has(fact) == (fact.kind == :odd and is_loose(chosen, fact))
-  }
+  claim every fact: Fact { result.has(fact) == needs_a_cause(chosen, fact) }
 
   needs = morning + chosen.flat_map(event => event.needs)
   needs.filter(fact => fact.kind == :odd and not is_explained(chosen, fact))
@@ -74,7 +72,7 @@ const causes_by_fact = Fact.all.map(causes_of)
 
 // Looking for loops is slow, so that's left until a candidate is tried.
 fn candidates(chosen: [Event], mishap: Fact, fact: Fact) -> List<Event> {
-  proved require fact.kind == :odd and is_loose(chosen, fact)
+  proved require needs_a_cause(chosen, fact)
   claim every cause in result {
     not needs_another_mishap(cause, mishap) and not chosen.has(cause)
   }

@@ -2,13 +2,13 @@
 import ./events { Event, all_are_sensible, causes_of }
 import ./facts { Fact, morning }
 import ./fit {
-  Misfit, are_agreed, can_have, clash, completes, find_whole_night, fits, needs_another_mishap,
-  night_is_tidy, needs_one_mishap, tidy_is_whole,
+  Misfit, are_agreed, can_have, clash, completes, find_whole_night, fits, has_no_odd_end,
+  needs_another_mishap, night_is_tidy, needs_one_mishap, tidy_is_whole,
 }
 import ./shortest { find_shortest, finishes }
 import ./timeline {
   are_ready, holds_after, is_each_made_once, is_explained, is_loose, is_needed, is_night_of,
-  is_on_trust, makes_sense, sole_mishap,
+  is_on_trust, makes_sense, needs_a_cause, sole_mishap,
 }
 import ./world { World, is_step, play_forward }
 
@@ -86,9 +86,7 @@ pub fn Tale.loose_ends(self) -> List<Fact> { timeline.loose_ends(@events) }
 
 // The loose ends that need a cause, which a mishap doesn't.
 pub fn Tale.unexplained(self) -> List<Fact> {
-  claim every fact: Fact {
-    result.has(fact) == (fact.kind == :odd and is_loose(@events, fact))
-  }
+  claim every fact: Fact { result.has(fact) == needs_a_cause(@events, fact) }
 
   @loose_ends().filter(fact => fact.kind == :odd)
 }
@@ -172,7 +170,7 @@ pub fn Tale.offers(self, fact: Fact) -> List<Event> {
   }
 
   // There are no dead ends.
-  claim if fact.kind == :odd and is_loose(@events, fact) { not result.is_empty() }
+  claim if needs_a_cause(@events, fact) { not result.is_empty() }
 
   proof has_a_cause(@events, @way_out, fact)
   causes_of(fact).filter(cause => @with_cause(cause) is not none)
@@ -202,7 +200,7 @@ fn Tale.misfit(self, cause: Event) -> Misfit {
 // The mishap that explains everything, once the tale is finished.
 pub fn Tale.mishap(self) -> Fact? {
   // It's finished exactly when nothing odd is left to explain.
-  claim (result is none) == any fact: Fact { fact.kind == :odd and is_loose(@events, fact) }
+  claim (result is none) == any fact: Fact { needs_a_cause(@events, fact) }
 
   proof ends_in_one_mishap(@events, @way_out)
   sole_mishap(@events)
@@ -249,13 +247,13 @@ pub fn Tale.hint(self, mishap: Fact, fact: Fact) -> Event? {
   }
 
   // A mishap within reach has a hint for every loose end.
-  claim if @best_possible(mishap) is not none and fact.kind == :odd and is_loose(@events, fact) {
+  claim if @best_possible(mishap) is not none and needs_a_cause(@events, fact) {
     result is not none
   }
 
   best = try @best_possible(mishap)
   causes = causes_of(fact)
-  spec is_open = fact.kind == :odd and is_loose(@events, fact)
+  spec is_open = needs_a_cause(@events, fact)
   prove every night: List<Event> {
     if is_open and @can_end_as(night, mishap) {
       completes(night, @choices) and any cause in causes { night.has(cause) }

@@ -16,6 +16,11 @@ pub fn is_loose(timeline: [Event], fact: Fact) -> Bool {
   is_needed(timeline, fact) and not is_explained(timeline, fact)
 }
 
+// Whether it's a loose end that's still to be explained, which a mishap never is.
+pub spec fn needs_a_cause(timeline: [Event], fact: Fact) -> Bool {
+  fact.kind == :odd and is_loose(timeline, fact)
+}
+
 pub fn loose_ends(timeline: [Event]) -> List<Fact> {
   claim every fact: Fact { result.has(fact) == is_loose(timeline, fact) }
   claim result.all_distinct(fact => fact)

@@ -21,7 +21,7 @@ pub spec fn are_agreed(events: [Event]) -> Bool {
 }
 
 pub spec fn has_no_odd_end(night: [Event]) -> Bool {
-  every fact: Fact { fact.kind != :odd or not is_loose(night, fact) }
+  every fact: Fact { not needs_a_cause(night, fact) }
 }
 
 // This is what the searches aim for, and the lemmas below show that it's just a whole night.
@@ -198,7 +198,7 @@ proof fn stay_agreed(chosen: [Event], cause: Event) {
 
 // A tidy night has a cause for each odd loose end of any part of it.
 pub proof fn has_an_unchosen_cause(night: [Event], chosen: [Event], fact: Fact) {
-  require completes(night, chosen) and fact.kind == :odd and is_loose(chosen, fact)
+  require completes(night, chosen) and needs_a_cause(chosen, fact)
   claim any cause in night { cause.makes.has(fact) and not chosen.has(cause) }
 
   prove is_needed(night, fact)

@@ -5,11 +5,9 @@ part of tale
 proof fn ends_in_one_mishap(chosen: [Event], night: [Event]) {
   require makes_sense(chosen) and is_whole_night(night)
   require every event in chosen { night.has(event) }
-  claim if every fact: Fact { fact.kind != :odd or not is_loose(chosen, fact) } {
-    sole_mishap(chosen) is not none
-  }
+  claim if has_no_odd_end(chosen) { sole_mishap(chosen) is not none }
 
-  if every fact: Fact { fact.kind != :odd or not is_loose(chosen, fact) } {
+  if has_no_odd_end(chosen) {
     all_are_sensible()
     prove not is_loose(chosen, :engaged)
     prove chosen.size > 0
@@ -93,7 +91,7 @@ proof fn still_holds(night: [Event], choices: [Event], count: Int, fact: Fact) {
 // The whole night leaves no odd fact loose, so it has a cause for each one that a part of it does.
 proof fn has_a_cause(chosen: [Event], night: [Event], fact: Fact) {
   require is_whole_night(night) and every event in chosen { night.has(event) }
-  claim if fact.kind == :odd and is_loose(chosen, fact) {
+  claim if needs_a_cause(chosen, fact) {
     any cause in night { cause.makes.has(fact) }
   }
 }
