@@ -1,11 +1,10 @@
 // Whether a cause fits with those already chosen, and whether they can still add up to a whole
 // night.
-import ./events { Event, all_are_sensible, causes_of }
-import ./facts { Fact, Thing, mishaps_are_pips, morning }
-import ./timeline {
-  holds_after, is_each_made_once, is_explained, is_in_order, is_in_place, is_loose, is_needed,
-  is_night_of, loose_ends, needs_a_cause,
-}
+import ./events { Event, causes_of }
+import ./facts { Fact, Thing }
+import ./pairs { are_agreed, are_at_odds, is_sorted, must_precede, uses_up }
+import ./timeline { is_explained, is_needed, loose_ends, needs_a_cause }
+import ./whole_night { has_no_odd_end, is_solution_with }
 
 part proofs/fit
 
@@ -17,14 +16,6 @@ pub type Misfit =
   | out_of_order
   | second_mishap
   | dead_end(Event)  // The first choice after which no finished tale could have it.
-
-// Whether the event starts from the fact and leaves it untrue.
-fn uses_up(event: Event, fact: Fact) -> Bool { event.needs.has(fact) and event.changes(fact.thing) }
-
-// An event comes before what it causes, and before anything that takes away what it needs.
-fn must_precede(first: Event, second: Event) -> Bool {
-  first != second and (first.causes(second) or first.needs.any(fact => uses_up(second, fact)))
-}
 
 // Whether a chain of links leads from `start`, through the events, back to `start`.
 fn closes_loop(events: [Event], start: Event, is_linked: fn(Event, Event) -> Bool) -> Bool {
@@ -60,17 +51,6 @@ fn closes_loop(events: [Event], start: Event, is_linked: fn(Event, Event) -> Boo
 
 fn mishap_of(event: Event) -> Fact? { event.needs.first_where(fact => fact.kind == :mishap) }
 
-pub fn needs_another_mishap(event: Event, mishap: Fact) -> Bool {
-  event.needs.any(fact => fact.kind == :mishap and fact != mishap)
-}
-
-// Whether the two bring about the same fact, use up the same one, or need different mishaps.
-fn are_at_odds(first: Event, second: Event) -> Bool {
-  first.makes.any(fact => second.makes.has(fact))
-    or first.needs.any(fact => uses_up(first, fact) and uses_up(second, fact))
-    or first.needs.any(fact => fact.kind == :mishap and needs_another_mishap(second, fact))
-}
-
 // A search asks about the same pairs many thousands of times, so the build works out the answers.
 const at_odds_table = Event.all.map(first => Event.all.map(second => are_at_odds(first, second)))
 
@@ -79,7 +59,7 @@ const must_precede_table =
 
 pub fn is_at_odds(chosen: [Event], cause: Event) -> Bool {
   claim every night: List<Event> {
-    if completes(night, chosen) and night.has(cause) and not chosen.has(cause) { not result }
+    if is_solution_with(night, chosen) and night.has(cause) and not chosen.has(cause) { not result }
   }
 
   claim if not result and are_agreed(chosen) { are_agreed(chosen + [cause]) }
@@ -102,7 +82,7 @@ pub fn is_at_odds(chosen: [Event], cause: Event) -> Bool {
 // Whether the cause agrees with the chosen events, without looking any further back.
 pub fn fits(chosen: [Event], cause: Event) -> Bool {
   claim every night: List<Event> {
-    if completes(night, chosen) and night.has(cause) and not chosen.has(cause) { result }
+    if is_solution_with(night, chosen) and night.has(cause) and not chosen.has(cause) { result }
   }
 
   claim if result and are_agreed(chosen) { are_agreed(chosen + [cause]) }
@@ -138,9 +118,9 @@ pub fn clash(chosen: [Event], cause: Event) -> Misfit? {
 // Returns a whole night that includes the chosen events, earliest first, if there is one. They
 // must not clash with each other.
 pub fn find_whole_night(chosen: [Event]) -> List<Event>? {
-  claim if are_agreed(chosen) and result is some(night) { completes(night, chosen) }
+  claim if are_agreed(chosen) and result is some(night) { is_solution_with(night, chosen) }
   claim every night: List<Event> {
-    if completes(night, chosen) { result is not none }
+    if is_solution_with(night, chosen) { result is not none }
   }
 
   candidates_by_fact =
@@ -150,7 +130,7 @@ pub fn find_whole_night(chosen: [Event]) -> List<Event>? {
   fewest = candidates_by_fact.min_by(causes => causes.size) else return in_time_order(chosen)
   for at, cause in fewest {
     invariant every night: List<Event> {
-      if completes(night, chosen) {
+      if is_solution_with(night, chosen) {
         every tried in fewest[..at] { not night.has(tried) }
       }
     }
@@ -167,13 +147,13 @@ fn fitting_causes(chosen: [Event], fact: Fact) -> List<Event> {
   }
 
   claim every night: List<Event> {
-    if completes(night, chosen) and needs_a_cause(chosen, fact) {
+    if is_solution_with(night, chosen) and needs_a_cause(chosen, fact) {
       any cause in result { night.has(cause) }
     }
   }
 
   prove every night: List<Event> {
-    if completes(night, chosen) and needs_a_cause(chosen, fact) {
+    if is_solution_with(night, chosen) and needs_a_cause(chosen, fact) {
       any cause in night { cause.makes.has(fact) and not chosen.has(cause) }
     }
   } by {
@@ -199,7 +179,7 @@ pub fn can_have(chosen: [Event], cause: Event) -> Bool {
 // telling follows one thread at a time.
 pub fn in_time_order(events: [Event]) -> List<Event> {
   claim if are_agreed(events) and has_no_odd_end(events) {
-    completes(result, events)
+    is_solution_with(result, events)
       and result.size == events.size
       and every event in result { events.has(event) }
   }

@@ -1,31 +1,25 @@
 // The search for the shortest way to finish a tale.
 import ./events { Event, causes_of }
 import ./facts { Fact, morning }
-import ./fit {
-  are_agreed, completes, fits, has_an_unchosen_cause, in_time_order, is_at_odds,
-  needs_another_mishap,
-}
+import ./fit { fits, has_an_unchosen_cause, in_time_order, is_at_odds }
+import ./pairs { are_agreed, needs_another_mishap }
 import ./timeline { is_explained, needs_a_cause }
+import ./whole_night { is_solution_for, is_solution_with, need_only }
 
-pub spec fn need_only(events: [Event], mishap: Fact) -> Bool {
-  every event in events { not needs_another_mishap(event, mishap) }
-}
-
-// Whether it's a whole night that has the chosen events, and begins with the mishap.
-pub spec fn finishes(night: [Event], chosen: [Event], mishap: Fact) -> Bool {
-  completes(night, chosen) and need_only(night, mishap)
-}
-
-// Returns the shortest night that finishes the chosen events, if it has fewer than `to_beat`.
+// Returns the shortest solution for the chosen events and the mishap, if it has fewer events than
+// `to_beat`.
 pub fn find_shortest(chosen: [Event], mishap: Fact, to_beat: Int) -> List<Event>? {
   proved require are_agreed(chosen) and need_only(chosen, mishap)
-  claim if result is some(found) { finishes(found, chosen, mishap) and found.size < to_beat }
+  claim if result is some(found) {
+    is_solution_for(found, chosen, mishap) and found.size < to_beat
+  }
+
   claim every night: List<Event> {
-    if finishes(night, chosen, mishap) { (result?.size else to_beat) <= night.size }
+    if is_solution_for(night, chosen, mishap) { (result?.size else to_beat) <= night.size }
   }
 
   prove every night: List<Event> {
-    if completes(night, chosen) { chosen.size <= night.size }
+    if is_solution_with(night, chosen) { chosen.size <= night.size }
   } by {
     pigeonhole(chosen, event => event, night)
   }
@@ -38,16 +32,19 @@ pub fn find_shortest(chosen: [Event], mishap: Fact, to_beat: Int) -> List<Event>
   }
 
   prove every night: List<Event> {
-    if finishes(night, chosen, mishap) {
+    if is_solution_for(night, chosen, mishap) {
       any cause in fewest { night.has(cause) }
     }
   }
 
   var best: List<Event>? = none
   for at, cause in fewest {
-    invariant if best is some(found) { finishes(found, chosen, mishap) and found.size < to_beat }
+    invariant if best is some(found) {
+      is_solution_for(found, chosen, mishap) and found.size < to_beat
+    }
+
     invariant every night: List<Event> {
-      if finishes(night, chosen, mishap) and any tried in fewest[..at] { night.has(tried) } {
+      if is_solution_for(night, chosen, mishap) and any tried in fewest[..at] { night.has(tried) } {
         (best?.size else to_beat) <= night.size
       }
     }
@@ -78,7 +75,7 @@ fn candidates(chosen: [Event], mishap: Fact, fact: Fact) -> List<Event> {
   }
 
   claim every night: List<Event> {
-    if finishes(night, chosen, mishap) {
+    if is_solution_for(night, chosen, mishap) {
       any cause in result { night.has(cause) }
     }
   }
@@ -88,7 +85,7 @@ fn candidates(chosen: [Event], mishap: Fact, fact: Fact) -> List<Event> {
   }
 
   prove every night: List<Event> {
-    if completes(night, chosen) {
+    if is_solution_with(night, chosen) {
       any cause in night { cause.makes.has(fact) and not chosen.has(cause) }
     }
   } by {

@@ -1,14 +1,16 @@
 // The player's account of the night, which grows backward from the morning one cause at a time.
 import ./events { Event, all_are_sensible, causes_of }
 import ./facts { Fact, morning }
-import ./fit {
-  Misfit, are_agreed, can_have, clash, completes, find_whole_night, fits, has_no_odd_end,
-  needs_another_mishap, night_is_tidy, needs_one_mishap, tidy_is_whole,
-}
-import ./shortest { find_shortest, finishes }
+import ./fit { Misfit, can_have, clash, find_whole_night, fits }
+import ./pairs { are_agreed, needs_another_mishap }
+import ./shortest { find_shortest }
 import ./timeline {
-  are_ready, holds_after, is_each_made_once, is_explained, is_loose, is_needed, is_night_of,
-  is_on_trust, makes_sense, needs_a_cause, sole_mishap,
+  are_ready, holds_after, is_each_made_once, is_explained, is_loose, is_needed, is_on_trust,
+  makes_sense, needs_a_cause, sole_mishap,
+}
+import ./whole_night {
+  has_no_odd_end, is_solution_for, is_solution_with, is_whole_night, is_whole_night_for,
+  solution_is_a_whole_night, solutions_are_the_whole_nights, whole_night_is_a_solution,
 }
 import ./world { World, is_step, play_forward }
 
@@ -42,10 +44,6 @@ spec fn is_in_choosing_order(choices: [Event]) -> Bool {
   every i in 0..choices.size { ties_up(choices[..i], choices[i]) }
 }
 
-spec fn is_whole_night(night: [Event]) -> Bool {
-  makes_sense(night) and sole_mishap(night) is not none
-}
-
 // Returns a whole night that has all the choices, if there is one.
 fn night_for(choices: [Event]) -> List<Event>? {
   proved require are_agreed(choices)
@@ -54,11 +52,11 @@ fn night_for(choices: [Event]) -> List<Event>? {
   }
 
   claim every night: List<Event> {
-    if completes(night, choices) { result is not none }
+    if is_solution_with(night, choices) { result is not none }
   }
 
   night = try find_whole_night(choices)
-  proof tidy_is_whole(night)
+  proof solution_is_a_whole_night(night)
   night
 }
 
@@ -113,7 +111,7 @@ pub fn Tale.with_cause(self, cause: Event) -> Tale? {
 
   // No cause is held back that some whole night has, along with all that's been chosen.
   claim every night: List<Event> {
-    if completes(night, @choices)
+    if is_solution_with(night, @choices)
         and night.has(cause)
         and any fact in cause.makes { is_loose(@events, fact) } {
       result is not none
@@ -210,32 +208,30 @@ pub fn Tale.mishap(self) -> Fact? {
 pub fn Tale.best_possible(self, mishap: Fact) -> Int? {
   // Some whole night has just that many events. None has fewer, or any number if it's out of reach.
   claim if result is some(best) {
-    any night: List<Event> { @can_end_as(night, mishap) and night.size == best }
+    any night: List<Event> {
+      is_whole_night_for(night, @choices, mishap) and night.size == best
+    }
   }
 
   claim every night: List<Event> {
-    if @can_end_as(night, mishap) { result is some(best) and best <= night.size }
+    if is_whole_night_for(night, @choices, mishap) { result is some(best) and best <= night.size }
   }
 
   proof is_consistent(self)
   prove every night: List<Event> {
-    @can_end_as(night, mishap) == finishes(night, @choices, mishap)
+    is_whole_night_for(night, @choices, mishap) == is_solution_for(night, @choices, mishap)
   } by {
-    is_what_is_sought(self, night, mishap)
+    solutions_are_the_whole_nights(night, @choices, mishap)
   }
 
   prove every night: List<Event> {
-    if finishes(night, @choices, mishap) { night.size <= Event.all.size }
+    if is_solution_for(night, @choices, mishap) { night.size <= Event.all.size }
   } by {
     pigeonhole_in_range(night, event => Int(event), 0, Event.all.size)
   }
 
   if @choices.any(event => needs_another_mishap(event, mishap)) { return none }
   find_shortest(@choices, mishap, Event.all.size + 1)?.size
-}
-
-spec fn Tale.can_end_as(self, night: [Event], mishap: Fact) -> Bool {
-  is_night_of(night, mishap) and every event in @choices { night.has(event) }
 }
 
 // The first offer for a loose end that keeps the mishap's best possible as it is.
@@ -255,8 +251,8 @@ pub fn Tale.hint(self, mishap: Fact, fact: Fact) -> Event? {
   causes = causes_of(fact)
   spec is_open = needs_a_cause(@events, fact)
   prove every night: List<Event> {
-    if is_open and @can_end_as(night, mishap) {
-      completes(night, @choices) and any cause in causes { night.has(cause) }
+    if is_open and is_whole_night_for(night, @choices, mishap) {
+      is_solution_with(night, @choices) and any cause in causes { night.has(cause) }
     }
   } by {
     has_a_cause_or_is_the_mishap(self, night, mishap, fact)
@@ -265,14 +261,15 @@ pub fn Tale.hint(self, mishap: Fact, fact: Fact) -> Event? {
   for at, cause in causes {
     // A shortest night would still be the shortest once one of its causes was chosen.
     invariant every night: List<Event> {
-      if is_open and @can_end_as(night, mishap) and night.size == best {
+      if is_open and is_whole_night_for(night, @choices, mishap) and night.size == best {
         every tried in causes[..at] { not night.has(tried) }
       }
     }
 
     longer = @with_cause(cause) else continue
     prove every night: List<Event> {
-      longer.can_end_as(night, mishap) == (@can_end_as(night, mishap) and night.has(cause))
+      is_whole_night_for(night, longer.choices, mishap)
+        == (is_whole_night_for(night, @choices, mishap) and night.has(cause))
     }
 
     if longer.best_possible(mishap) == best { return cause }
@@ -350,7 +347,7 @@ pub fn Tale.swapped(self, from: Int, to: Int) -> Tale? {
 pub fn retell(choices: [Event]) -> Tale? {
   claim if result is some(retold) { retold.choices == choices }
   claim every night: List<Event> {
-    if completes(night, choices) and is_in_choosing_order(choices) { result is not none }
+    if is_solution_with(night, choices) and is_in_choosing_order(choices) { result is not none }
   }
 
   var tale = Tale()
@@ -380,7 +377,7 @@ pub proof fn is_never_beaten(tale: Tale, finished: Tale, mishap: Fact) {
   }
 
   pigeonhole(finished.events, event => event, finished.choices)
-  prove tale.can_end_as(finished.events, mishap)
+  prove is_whole_night_for(finished.events, tale.choices, mishap)
 }
 
 // Each hint adds a cause and keeps the number, so following them has to finish, and in just that
@@ -391,14 +388,14 @@ pub proof fn is_met_at_the_end(tale: Tale, mishap: Fact, best: Int) {
   claim if tale.mishap() is some(found) { found == mishap and tale.choices.size == best }
 
   prove every night: List<Event> {
-    if tale.can_end_as(night, mishap) { tale.choices.size <= night.size }
+    if is_whole_night_for(night, tale.choices, mishap) { tale.choices.size <= night.size }
   } by {
     pigeonhole(tale.choices, event => event, night)
   }
 
   if tale.mishap() is some(found) {
     prove every night: List<Event> {
-      if tale.can_end_as(night, mishap) { found == mishap }
+      if is_whole_night_for(night, tale.choices, mishap) { found == mishap }
     } by {
       has_a_cause_or_is_the_mishap(tale, night, mishap, found)
     }

@@ -127,13 +127,6 @@ pub fn makes_sense(timeline: [Event]) -> Bool {
   is_in_order(timeline) and is_in_place(timeline) and has_no_repeats(timeline)
 }
 
-// Whether the timeline is a whole night that begins with the mishap.
-pub spec fn is_night_of(timeline: [Event], mishap: Fact) -> Bool {
-  makes_sense(timeline)
-    and mishap.kind == :mishap
-    and every fact: Fact { is_loose(timeline, fact) == (fact == mishap) }
-}
-
 // Nothing is its own cause, however long the chain of events in between.
 pub proof fn no_chain_comes_back(timeline: [Event], chain: [Event]) {
   require makes_sense(timeline)

@@ -126,10 +126,10 @@ proof fn is_kept_if_needed(kept: [Event], night: [Event]) {
 
 // A tale in the searches' terms.
 proof fn is_consistent(tale: Tale) {
-  claim completes(tale.way_out, tale.choices) and are_agreed(tale.choices)
+  claim is_solution_with(tale.way_out, tale.choices) and are_agreed(tale.choices)
   claim every fact: Fact { is_loose(tale.events, fact) == is_loose(tale.choices, fact) }
 
-  if sole_mishap(tale.way_out) is some(mishap) { night_is_tidy(tale.way_out, mishap) }
+  if sole_mishap(tale.way_out) is some(mishap) { whole_night_is_a_solution(tale.way_out, mishap) }
   prove every fact: Fact {
     is_needed(tale.events, fact) == is_needed(tale.choices, fact)
   }
@@ -139,23 +139,9 @@ proof fn is_consistent(tale: Tale) {
   }
 }
 
-proof fn is_what_is_sought(tale: Tale, night: [Event], mishap: Fact) {
-  claim tale.can_end_as(night, mishap) == finishes(night, tale.choices, mishap)
-
-  if is_night_of(night, mishap) {
-    night_is_tidy(night, mishap)
-    needs_one_mishap(night, mishap)
-  } else if finishes(night, tale.choices, mishap) {
-    tidy_is_whole(night)
-    prove every other: Fact {
-      if is_night_of(night, other) { other == mishap }
-    }
-  }
-}
-
 // Each loose end of a tale has a cause in any night that the tale can end as, or else begins it.
 proof fn has_a_cause_or_is_the_mishap(tale: Tale, night: [Event], mishap: Fact, fact: Fact) {
-  require tale.can_end_as(night, mishap) and is_loose(tale.events, fact)
+  require is_whole_night_for(night, tale.choices, mishap) and is_loose(tale.events, fact)
   claim if fact.kind == :odd {
     any cause in night { cause.makes.has(fact) }
   } else {
