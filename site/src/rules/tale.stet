@@ -1,4 +1,5 @@
 // The player's account of the night, which grows backward from the morning one cause at a time.
+// What else can be asked of a tale, or done to it, is in tale/.
 import ./events { Event, all_are_sensible, causes_of }
 import ./facts { Fact, morning }
 import ./fit { Misfit, can_have, clash, find_whole_night, fits }
@@ -14,6 +15,7 @@ import ./whole_night {
 }
 import ./world { World, is_step, play_forward }
 
+part tale/reasons, tale/hints, tale/take_out, tale/forward, tale/order
 part proofs/tale
 
 pub type Tale {
@@ -42,6 +44,11 @@ spec fn is_each_needed(choices: [Event]) -> Bool {
 // Each explains a loose end of those before it.
 spec fn is_in_choosing_order(choices: [Event]) -> Bool {
   every i in 0..choices.size { ties_up(choices[..i], choices[i]) }
+}
+
+// Whether the cause explains a loose end of the chosen events.
+fn ties_up(chosen: [Event], cause: Event) -> Bool {
+  cause.makes.any(fact => is_loose(chosen, fact))
 }
 
 // Returns a whole night that has all the choices, if there is one.
@@ -133,34 +140,6 @@ pub fn Tale.with_cause(self, cause: Event) -> Tale? {
   tale_of(choices, night)
 }
 
-// Returns the tale without one of its causes, or any others that are then no longer needed. Those
-// that stay are chosen afresh, in their old order as far as that allows.
-pub fn Tale.without(self, cause: Event) -> Tale {
-  // Any other cause stays exactly when the morning, or one that stays, needs what it brings about.
-  claim every event: Event {
-    result.choices.has(event)
-      == (event != cause
-        and @choices.has(event)
-        and any fact in event.makes { is_needed(result.choices, fact) })
-  }
-
-  var kept = List<Event>()
-  while @choices.first_where(event => event != cause and ties_up(kept, event)) is some(next) {
-    invariant every event in kept { event != cause and @choices.has(event) }
-
-    proof can_follow(kept, next, @way_out)
-    kept.push(next)
-  }
-
-  prove every event in @choices { event == cause or not ties_up(kept, event) }
-  proof is_kept_if_needed(kept, @way_out)
-  tale_of(kept, @way_out)
-}
-
-fn ties_up(chosen: [Event], cause: Event) -> Bool {
-  cause.makes.any(fact => is_loose(chosen, fact))
-}
-
 // The causes to offer for a loose end.
 pub fn Tale.offers(self, fact: Fact) -> List<Event> {
   claim every cause: Event {
@@ -174,27 +153,6 @@ pub fn Tale.offers(self, fact: Fact) -> List<Event> {
   causes_of(fact).filter(cause => @with_cause(cause) is not none)
 }
 
-// The other causes of a loose end, each with the reason why it isn't offered.
-pub fn Tale.ruled_out(self, fact: Fact) -> List<(Event, Misfit)> {
-  claim every cause: Event {
-    result.any(row => row.0 == cause) == (cause.makes.has(fact) and @with_cause(cause) is none)
-  }
-
-  refused = causes_of(fact).filter(cause => @with_cause(cause) is none)
-  rows = refused.map(cause => (cause, @misfit(cause)))
-  prove every cause: Event { rows.any(row => row.0 == cause) == refused.has(cause) }
-  rows
-}
-
-fn Tale.misfit(self, cause: Event) -> Misfit {
-  if clash(@choices, cause) is some(misfit) { return misfit }
-  for i, choice in @choices {
-    if not can_have(@choices[..=i], cause) { return :dead_end(choice) }
-  }
-
-  panic("a cause of a loose end is offered if a finished tale can have it")
-}
-
 // The mishap that explains everything, once the tale is finished.
 pub fn Tale.mishap(self) -> Fact? {
   // It's finished exactly when nothing odd is left to explain.
@@ -202,145 +160,6 @@ pub fn Tale.mishap(self) -> Fact? {
 
   proof ends_in_one_mishap(@events, @way_out)
   sole_mishap(@events)
-}
-
-// The fewest causes of any finished tale that has all these choices, and begins with the mishap.
-pub fn Tale.best_possible(self, mishap: Fact) -> Int? {
-  // Some whole night has just that many events. None has fewer, or any number if it's out of reach.
-  claim if result is some(best) {
-    any night: List<Event> {
-      is_whole_night_for(night, @choices, mishap) and night.size == best
-    }
-  }
-
-  claim every night: List<Event> {
-    if is_whole_night_for(night, @choices, mishap) { result is some(best) and best <= night.size }
-  }
-
-  proof is_consistent(self)
-  prove every night: List<Event> {
-    is_whole_night_for(night, @choices, mishap) == is_solution_for(night, @choices, mishap)
-  } by {
-    solutions_are_the_whole_nights(night, @choices, mishap)
-  }
-
-  prove every night: List<Event> {
-    if is_solution_for(night, @choices, mishap) { night.size <= Event.all.size }
-  } by {
-    pigeonhole_in_range(night, event => Int(event), 0, Event.all.size)
-  }
-
-  if @choices.any(event => needs_another_mishap(event, mishap)) { return none }
-  find_shortest(@choices, mishap, Event.all.size + 1)?.size
-}
-
-// The first offer for a loose end that keeps the mishap's best possible as it is.
-pub fn Tale.hint(self, mishap: Fact, fact: Fact) -> Event? {
-  claim if result is some(cause) {
-    cause.makes.has(fact)
-      and @with_cause(cause) is some(longer)
-      and longer.best_possible(mishap) == @best_possible(mishap)
-  }
-
-  // A mishap within reach has a hint for every loose end.
-  claim if @best_possible(mishap) is not none and needs_a_cause(@events, fact) {
-    result is not none
-  }
-
-  best = try @best_possible(mishap)
-  causes = causes_of(fact)
-  spec is_open = needs_a_cause(@events, fact)
-  prove every night: List<Event> {
-    if is_open and is_whole_night_for(night, @choices, mishap) {
-      is_solution_with(night, @choices) and any cause in causes { night.has(cause) }
-    }
-  } by {
-    has_a_cause_or_is_the_mishap(self, night, mishap, fact)
-  }
-
-  for at, cause in causes {
-    // A shortest night would still be the shortest once one of its causes was chosen.
-    invariant every night: List<Event> {
-      if is_open and is_whole_night_for(night, @choices, mishap) and night.size == best {
-        every tried in causes[..at] { not night.has(tried) }
-      }
-    }
-
-    longer = @with_cause(cause) else continue
-    prove every night: List<Event> {
-      is_whole_night_for(night, longer.choices, mishap)
-        == (is_whole_night_for(night, @choices, mishap) and night.has(cause))
-    }
-
-    if longer.best_possible(mishap) == best { return cause }
-  }
-
-  none
-}
-
-// The world before each event of a finished tale, and then in the morning.
-pub fn Tale.played_forward(self) -> List<World>? {
-  claim (result is none) == (@mishap() is none)
-  claim if result is some(worlds) { worlds.size == @events.size + 1 }
-
-  // It starts from an ordinary evening and the one mishap.
-  claim if result is some(worlds) {
-    every fact: Fact {
-      worlds[0].has(fact) == (fact.kind == :ordinary or fact == @mishap())
-    }
-  }
-
-  // Only the events change anything.
-  claim if result is some(worlds) {
-    every i in 0..@events.size { is_step(worlds[i], @events[i], worlds[i + 1]) }
-  }
-
-  // Each event's requirements are met beforehand, and it ends in the opening picture.
-  claim if result is some(worlds) {
-    every i in 0..@events.size {
-      every fact in @events[i].needs { worlds[i].has(fact) }
-    }
-  }
-
-  claim if result is some(worlds) {
-    every fact in morning { worlds[@events.size].has(fact) }
-  }
-
-  play_forward(@events, try @mishap())
-}
-
-// Returns the same tale with its events in the given order, or none if it can't be told that way.
-pub fn Tale.reordered(self, order: [Event]) -> Tale? {
-  claim (result is not none) == (is_permutation(order, @events) and makes_sense(order))
-  claim if result is some(other) {
-    other.events == order and other.choices == @choices and other.mishap() == @mishap()
-  }
-
-  proof same_in_any_order(@events, order)
-  has_each_once = order.size == @events.size and @events.all(event => order.has(event))
-  if not (has_each_once and makes_sense(order)) { return none }
-  proof is_rearranged(@events, order)
-  Tale { ..self, events: order }
-}
-
-// Returns the tale once the events at two places have changed over. It's none if either place has
-// no event, or if the night would no longer make sense.
-pub fn Tale.swapped(self, from: Int, to: Int) -> Tale? {
-  spec are_events = 0 <= from < @events.size and 0 <= to < @events.size
-  claim (result is not none) == (are_events and makes_sense(@events.swapped(from, to)))
-  claim if result is some(other) { other.events == @events.swapped(from, to) }
-
-  // No event is added, dropped or repeated, and it's still the same tale.
-  claim if result is some(other) {
-    is_permutation(other.events, @events)
-      and other.choices == @choices
-      and other.mishap() == @mishap()
-  }
-
-  if not (0 <= from < @events.size and 0 <= to < @events.size) { return none }
-  var order = copy @events
-  order.swap(from, to)
-  @reordered(order)
 }
 
 // Makes the choices one after another, and returns none if any of them wouldn't be offered.
@@ -366,40 +185,4 @@ pub proof fn can_be_retold(tale: Tale) {
   claim if retell(tale.choices) returns retold { retold?.choices == tale.choices }
 
   is_consistent(tale)
-}
-
-// No tale can beat the number that was shown on the way to it, or begin with a mishap out of reach.
-pub proof fn is_never_beaten(tale: Tale, finished: Tale, mishap: Fact) {
-  require finished.mishap() == mishap
-  require every cause in tale.choices { finished.choices.has(cause) }
-  claim if tale.best_possible(mishap) returns shown {
-    shown is some(best) and best <= finished.choices.size
-  }
-
-  pigeonhole(finished.events, event => event, finished.choices)
-  prove is_whole_night_for(finished.events, tale.choices, mishap)
-}
-
-// Each hint adds a cause and keeps the number, so following them has to finish, and in just that
-// many.
-pub proof fn is_met_at_the_end(tale: Tale, mishap: Fact, best: Int) {
-  require tale.best_possible(mishap) == best
-  claim tale.choices.size <= best
-  claim if tale.mishap() is some(found) { found == mishap and tale.choices.size == best }
-
-  prove every night: List<Event> {
-    if is_whole_night_for(night, tale.choices, mishap) { tale.choices.size <= night.size }
-  } by {
-    pigeonhole(tale.choices, event => event, night)
-  }
-
-  if tale.mishap() is some(found) {
-    prove every night: List<Event> {
-      if is_whole_night_for(night, tale.choices, mishap) { found == mishap }
-    } by {
-      has_a_cause_or_is_the_mishap(tale, night, mishap, found)
-    }
-
-    is_never_beaten(tale, tale, mishap)
-  }
 }
