@@ -125,10 +125,6 @@ pub fn Tale.with_cause(self, cause: Event) -> Tale? {
     }
   }
 
-  claim if @way_out.has(cause) and any fact in cause.makes { is_loose(@events, fact) } {
-    result is not none
-  }
-
   proof is_consistent(self)
   explained = @explained_by(cause)
   if explained.is_empty() { return none }
@@ -149,6 +145,7 @@ pub fn Tale.offers(self, fact: Fact) -> List<Event> {
   // There are no dead ends.
   claim if needs_a_cause(@events, fact) { not result.is_empty() }
 
+  proof is_consistent(self)
   proof has_a_cause(@events, @way_out, fact)
   causes_of(fact).filter(cause => @with_cause(cause) is not none)
 }

@@ -139,6 +139,58 @@ proof fn is_consistent(tale: Tale) {
   }
 }
 
+// The search for the shortest solution is a search of the whole nights, and none is too long for
+// it.
+proof fn search_covers_every_night(tale: Tale, mishap: Fact) {
+  claim are_agreed(tale.choices)
+  claim every night: List<Event> {
+    is_whole_night_for(night, tale.choices, mishap) == is_solution_for(night, tale.choices, mishap)
+  }
+
+  claim every night: List<Event> {
+    if is_solution_for(night, tale.choices, mishap) { night.size <= Event.all.size }
+  }
+
+  is_consistent(tale)
+  prove every night: List<Event> {
+    is_whole_night_for(night, tale.choices, mishap) == is_solution_for(night, tale.choices, mishap)
+  } by {
+    solutions_are_the_whole_nights(night, tale.choices, mishap)
+  }
+
+  prove every night: List<Event> {
+    if is_solution_for(night, tale.choices, mishap) { night.size <= Event.all.size }
+  } by {
+    pigeonhole_in_range(night, event => Int(event), 0, Event.all.size)
+  }
+}
+
+// A shortest night has a cause for the fact, and is still within reach once that's chosen.
+proof fn a_shortest_night_has_a_cause(tale: Tale, mishap: Fact, fact: Fact, best: Int) {
+  require any night: List<Event> {
+    is_whole_night_for(night, tale.choices, mishap) and night.size == best
+  }
+
+  claim if needs_a_cause(tale.events, fact) {
+    any night: List<Event> {
+      night.size == best and is_solution_with(night, tale.choices) and any cause in night {
+        cause.makes.has(fact) and is_whole_night_for(night, tale.choices + [cause], mishap)
+      }
+    }
+  }
+
+  search_covers_every_night(tale, mishap)
+  prove every night: List<Event> {
+    if needs_a_cause(tale.events, fact) and is_whole_night_for(night, tale.choices, mishap) {
+      any cause in night {
+        cause.makes.has(fact) and is_whole_night_for(night, tale.choices + [cause], mishap)
+      }
+    }
+  } by {
+    has_a_cause_or_is_the_mishap(tale, night, mishap, fact)
+  }
+}
+
 // Each loose end of a tale has a cause in any night that the tale can end as, or else begins it.
 proof fn has_a_cause_or_is_the_mishap(tale: Tale, night: [Event], mishap: Fact, fact: Fact) {
   require is_whole_night_for(night, tale.choices, mishap) and is_loose(tale.events, fact)

@@ -14,19 +14,7 @@ pub fn Tale.best_possible(self, mishap: Fact) -> Int? {
     if is_whole_night_for(night, @choices, mishap) { result is some(best) and best <= night.size }
   }
 
-  proof is_consistent(self)
-  prove every night: List<Event> {
-    is_whole_night_for(night, @choices, mishap) == is_solution_for(night, @choices, mishap)
-  } by {
-    solutions_are_the_whole_nights(night, @choices, mishap)
-  }
-
-  prove every night: List<Event> {
-    if is_solution_for(night, @choices, mishap) { night.size <= Event.all.size }
-  } by {
-    pigeonhole_in_range(night, event => Int(event), 0, Event.all.size)
-  }
-
+  proof search_covers_every_night(self, mishap)
   if @choices.any(event => needs_another_mishap(event, mishap)) { return none }
   find_shortest(@choices, mishap, Event.all.size + 1)?.size
 }
@@ -45,34 +33,8 @@ pub fn Tale.hint(self, mishap: Fact, fact: Fact) -> Event? {
   }
 
   best = try @best_possible(mishap)
-  causes = causes_of(fact)
-  spec is_open = needs_a_cause(@events, fact)
-  prove every night: List<Event> {
-    if is_open and is_whole_night_for(night, @choices, mishap) {
-      is_solution_with(night, @choices) and any cause in causes { night.has(cause) }
-    }
-  } by {
-    has_a_cause_or_is_the_mishap(self, night, mishap, fact)
-  }
-
-  for at, cause in causes {
-    // A shortest night would still be the shortest once one of its causes was chosen.
-    invariant every night: List<Event> {
-      if is_open and is_whole_night_for(night, @choices, mishap) and night.size == best {
-        every tried in causes[..at] { not night.has(tried) }
-      }
-    }
-
-    longer = @with_cause(cause) else continue
-    prove every night: List<Event> {
-      is_whole_night_for(night, longer.choices, mishap)
-        == (is_whole_night_for(night, @choices, mishap) and night.has(cause))
-    }
-
-    if longer.best_possible(mishap) == best { return cause }
-  }
-
-  none
+  proof a_shortest_night_has_a_cause(self, mishap, fact, best)
+  causes_of(fact).first_where(cause => @with_cause(cause)?.best_possible(mishap) == best)
 }
 
 // No tale can beat the number that was shown on the way to it, or begin with a mishap out of reach.
