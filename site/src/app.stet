@@ -16,7 +16,7 @@ import ./views/stage { Stage }
 claim never uses Storage.set except [game.choose]
 
 view Page() {
-  live scenes = scenes_of(game.screened)
+  live scenes = scenes_of(game.filmed_tale)
 
   <main
     class="light book"
@@ -26,7 +26,7 @@ view Page() {
     <SharedScenery/>
     <Masthead/>
     if @scenes is some(scenes) {
-      <Cinema key={game.showing} scenes={scenes}>
+      <Cinema key={game.film_key} scenes={scenes}>
         <Verdict/>
       </Cinema>
     } else {

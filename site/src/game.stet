@@ -1,27 +1,26 @@
 // The tale that's being built, and what the player is looking at.
-import router
 import storage
 import extra/undo { History }
 import ./link
 import ./rules/events { Event }
 import ./rules/facts { Fact }
 import ./rules/records { Records }
-import ./rules/tale { Tale, retell }
+import ./rules/tale { Tale }
 import ./scrolling
 
-live linked_tale = tale_in(router.query("tale") else "")
+live linked_tale = link.tale_in_address()
 
 pub live is_link_broken = @linked_tale is none
 pub live current = @linked_tale else Tale()
 
 // Only the film follows the order of the scenes. The board and the album go by `current`.
-pub live screened = link.read_scenes(@current, router.query("scenes"))
+pub live filmed_tale = link.in_order_of_address(@current)
 
 live album = storage.slot("album", Records(), from_text: records.read)
 pub live best = @album.value
 
 // This changes whenever a tale is opened, even the same one, so that its film starts afresh.
-pub live showing = "{@openings} {link.write(@current.choices)}"
+pub live film_key = "{@openings} {link.write(@current.choices)}"
 
 // What the address listed before each choice or take-out since the tale was opened.
 var history = History<List<Event>>.new(max_steps: Size.max_items())
@@ -39,16 +38,12 @@ pub live picked = @current.loose_ends().first_where(fact => fact == @last_picked
 pub live offers = if @picked is some(fact) { @current.offers(fact) } else { List<Event>() }
 pub live previewed = @offers.first_where(cause => cause == @last_previewed)
 
-// Back and Forward can remove a cause's button, which then never hears the pointer leave.
-task forget_preview {
+// A hint is for one tale. So is a preview, and Back and Forward can remove its button, which then
+// never hears the pointer leave.
+task forget_preview_and_hint {
   restart on @current.choices
 
   @last_previewed = none
-}
-
-task forget_hint {
-  restart on @current.choices
-
   @hint = none
 }
 
@@ -59,8 +54,6 @@ task forget_history {
     @history.clear()
   }
 }
-
-fn tale_in(text: Str) -> Tale? { retell(try link.read(text)) }
 
 pub fn pick(fact: Fact?) {
   if fact != @picked { @hint = none }
@@ -92,7 +85,7 @@ fn change_to(changed: Tale) {
 fn show(choices: [Event]) {
   @openings += 1
   pick(none)
-  router.step("?tale={link.write(choices)}")
+  link.go_to(choices)
 }
 
 pub fn choose(cause: Event) {
@@ -109,16 +102,12 @@ pub fn undo() {
 }
 
 // The film's scenes are counted from 0, which is the mishap's and has no event.
-fn with_scene_moved(from: Int, to: Int) -> Tale? { @screened.swapped(from - 1, to - 1) }
+fn with_scene_moved(from: Int, to: Int) -> Tale? { @filmed_tale.swapped(from - 1, to - 1) }
 
 pub fn can_move_scene(from: Int, to: Int) -> Bool { with_scene_moved(from, to) is not none }
 
 // This is no step for Undo or Back, and the film keeps its place.
 pub fn move_scene(from: Int, to: Int) {
   moved = with_scene_moved(from, to) else panic("a button that can't move its scene is disabled")
-  choices = link.write(@current.choices)
-  match link.write_scenes(@current, moved) {
-    some(scenes) => router.replace("?tale={choices}&scenes={scenes}")
-    none => router.replace("?tale={choices}")
-  }
+  link.set_order(@current, moved)
 }

@@ -1,8 +1,28 @@
 // A tale is kept in the page's address, so that it can be reloaded, shared, and undone with Back.
+// `tale` lists its causes as they were chosen, and `scenes` lists them as the film shows them.
+import router
 import ./rules/events { Event }
-import ./rules/tale { Tale }
+import ./rules/tale { Tale, retell }
 
 part proofs/link
+
+// The tale in the address, or none if it doesn't hold together.
+pub fn tale_in_address() -> Tale? { retell(try read(router.query("tale") else "")) }
+
+pub fn in_order_of_address(usual: Tale) -> Tale { read_scenes(usual, router.query("scenes")) }
+
+// This is a step for Back.
+pub fn go_to(choices: [Event]) { router.step(address(choices, none)) }
+
+// This takes the present address's place, so it's no step for Back.
+pub fn set_order(usual: Tale, moved: Tale) {
+  router.replace(address(usual.choices, write_scenes(usual, moved)))
+}
+
+fn address(choices: [Event], scenes: Str?) -> Href {
+  tale: Href = "?tale={write(choices)}"
+  if scenes is some(listed) { "{tale}&scenes={listed}" } else { tale }
+}
 
 pub fn write(choices: [Event]) -> Text { choices.map(event => event.name).join("-") }
 
