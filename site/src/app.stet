@@ -5,12 +5,13 @@ import ./art/town { SharedScenery }
 import ./film { scenes_of }
 import ./game
 import ./scrolling
-import ./views/album { Album, Verdict }
+import ./views/album { Album }
 import ./views/board { Board }
 import ./views/choices { Causes, LooseEnds }
 import ./views/cinema { Cinema }
 import ./views/prospects { BestStillPossible }
 import ./views/stage { Stage }
+import ./views/verdict { Verdict }
 
 // Only choosing a cause saves anything, so watching a tale from a link can't change the album.
 claim never uses Storage.set except [game.choose]

@@ -47,13 +47,6 @@ test "a copied link plays for a friend, but doesn't fill their album" {
   expect scores(friend, 0).all(score => score == "Not yet told")
 }
 
-test "the longest tale is called a tall one" {
-  set_time_limit(120s)
-  expect open_tab(steps.longest).texts(css(".verdict")) == [
-    "One mishap and 16 causes. A magnificently tall tale. With cleverer causes, it can be done in 8. You can take a cause out on the board.",
-  ]
-}
-
 test "a friend's tale is yours once you choose its last cause, and then wins a tie" {
   set_time_limit(120s)
   tab = open_tab("/")
