@@ -35,10 +35,20 @@ pub fn is_afloat(fact: Fact) -> Bool {
 
 pub fn Shot.is_flooded(self) -> Bool { @poses.any(pose => pose.fact == :flood) }
 
-// The goat can't be drawn in the car while the car is off somewhere else.
+// What the fact can't be drawn without.
+fn support_of(fact: Fact) -> Fact? {
+  if fact == :goat_in_car { return :car_on_bank }
+  if is_afloat(fact) { :flood } else { none }
+}
+
+// Each thing is in one place, and none is off elsewhere while a fact needs it as its support.
 fn fit_one_picture(facts: [Fact]) -> Bool {
-  is_car_away = facts.any(fact => fact.thing == :car and fact.kind == :odd and fact != :car_on_bank)
-  is_one_place_each(facts) and not (facts.has(:goat_in_car) and is_car_away)
+  is_one_place_each(facts) and facts.all(fact => has_room_for(support_of(fact), facts))
+}
+
+// A thing that's only in its ordinary place can be brought on from there.
+fn has_room_for(support: Fact?, facts: [Fact]) -> Bool {
+  facts.all(fact => fact.thing != support?.thing or fact.kind == :ordinary or fact == support)
 }
 
 // The fact is one of these, or one of them can't be drawn without it.
@@ -56,8 +66,14 @@ fn with_setting(facts: [Fact]) -> List<Fact> {
   claim every fact in result { fact.kind == :ordinary or is_implied(fact, facts) }
 
   var shown: List<Fact> = facts
-  if facts.has(:goat_in_car) { bring_on(edit shown, :car_on_bank) }
-  if facts.any(is_afloat) { bring_on(edit shown, :flood) }
+  for fact in facts {
+    invariant is_one_place_each(shown)
+    invariant every given in facts { given.kind == :ordinary or shown.has(given) }
+    invariant every other in shown { is_implied(other, facts) }
+
+    if support_of(fact) is some(support) { bring_on(edit shown, support) }
+  }
+
   for fixture in [Fact.palm_upright, Fact.bell_silent] {
     if not shown.any(fact => fact.thing == fixture.thing) { shown.push(fixture) }
   }
@@ -66,10 +82,7 @@ fn with_setting(facts: [Fact]) -> List<Fact> {
 }
 
 fn bring_on(edit shown: List<Fact>, support: Fact) {
-  proved require is_one_place_each(shown) and every fact in shown {
-    fact.thing != support.thing or fact.kind == :ordinary or fact == support
-  }
-
+  proved require is_one_place_each(shown) and has_room_for(support, shown)
   claim is_one_place_each(shown)
   claim every fact: Fact {
     is_replaced = fact.thing == support.thing and fact.kind == :ordinary
@@ -99,10 +112,8 @@ pub fn tableau(facts: [Fact]) -> Shot {
 
 // Whether a loose end has something that the fact shows, at an earlier point of its night.
 fn is_later(fact: Fact, loose: [Fact]) -> Bool {
-  loose.any(
-    other => other.is_earlier_than(fact)
-      or (fact == :goat_in_car and other.is_earlier_than(:car_on_bank))
-  )
+  support = support_of(fact) else fact
+  loose.any(other => other.is_earlier_than(fact) or other.is_earlier_than(support))
 }
 
 fn earliest_of(loose: [Fact]) -> List<Fact> {
@@ -112,8 +123,11 @@ fn earliest_of(loose: [Fact]) -> List<Fact> {
 
   claim fit_one_picture(result)
 
+  // A support is the last place that its thing gets to.
   prove every fact: Fact {
-    fact.thing != :car or fact == :car_on_bank or fact.is_earlier_than(:car_on_bank)
+    if support_of(fact) is some(support) {
+      every other: Fact { not support.is_earlier_than(other) }
+    }
   }
 
   loose.filter(fact => not is_later(fact, loose))
@@ -121,6 +135,8 @@ fn earliest_of(loose: [Fact]) -> List<Fact> {
 
 // The unexplained facts that are left out of the town, and get a frame each.
 pub fn later_facts(tale: Tale) -> List<Fact> {
+  claim every fact in tale.unexplained() { result.has(fact) == is_later(fact, tale.loose_ends()) }
+
   tale.unexplained().filter(fact => is_later(fact, tale.loose_ends()))
 }
 
@@ -129,9 +145,13 @@ pub fn wound_back(tale: Tale) -> Shot {
   // Every unexplained fact is either in the town or in a frame, and never in both.
   claim every fact in tale.unexplained() { draws(result, fact) != later_facts(tale).has(fact) }
 
-  earliest = earliest_of(tale.loose_ends())
-  at_home = World().facts.filter(fact => is_needed(tale.events, fact))
-  tableau(with_those_at_home(earliest, at_home))
+  tableau(with_those_at_home(earliest_of(tale.loose_ends()), needed_at_home(tale)))
+}
+
+fn needed_at_home(tale: Tale) -> List<Fact> {
+  claim is_one_place_each(result) and every fact in result { fact.kind == :ordinary }
+
+  World().facts.filter(fact => is_needed(tale.events, fact))
 }
 
 // Adds each thing that's at home, unless the town has it somewhere else.
