@@ -68,8 +68,7 @@ pub fn scenes_of(tale: Tale) -> List<Scene>? {
   worlds = try tale.played_forward()
   var scenes: List<Scene> = [opening(try tale.mishap(), worlds[0])]
   for i, event in tale.events {
-    is_night = scenes[i].after.light == :night
-    scenes.push(happening(i, event, worlds[i], worlds[i + 1], is_night))
+    scenes.push(happening(i, event, worlds[i], worlds[i + 1], scenes[i].after.light))
   }
 
   scenes.push(ending(worlds[tale.events.size]))
@@ -97,13 +96,11 @@ fn opening(mishap: Fact, evening: World) -> Scene {
 }
 
 // It's a flash flood, so each event takes a minute.
-fn happening(index: Int, event: Event, before: World, after: World, is_night: Bool) -> Scene {
+fn happening(index: Int, event: Event, before: World, after: World, light_before: Light) -> Scene {
   proved require every fact in event.needs { before.has(fact) }
   claim tells(result, event, before, after)
 
-  // What the mishap sets off is at dusk, but may have been moved to after nightfall.
-  var during = climax(event, before.facts)
-  if is_night { during.light = :night }
+  during = climax(event, before.facts, light_before)
   Scene {
     time: "8:{(index + 1).zero_pad(2)} pm",
     title: passages.title(event),

@@ -176,15 +176,22 @@ pub fn close_up(fact: Fact) -> Shot {
   Shot { ..tableau([fact]), camera: framing(subjects) }
 }
 
+// What the mishap sets off is at dusk, and all else is at night. Once night has fallen it stays,
+// which matters if a scene has been moved.
+fn light_of(event: Event, light_before: Light) -> Light {
+  is_set_off_by_mishap = event.needs.any(fact => fact.kind == :mishap)
+  if is_set_off_by_mishap and light_before != :night { :dusk } else { :night }
+}
+
 // The height of an event, given what was true just before it.
-pub fn climax(event: Event, before: [Fact]) -> Shot {
+pub fn climax(event: Event, before: [Fact], light_before: Light) -> Shot {
   proved require is_one_place_each(before)
 
   cast = cues.cast(event)
   bystanders = before.filter(
     fact => fact.kind != :mishap and not cast.any(pose => pose.fact.thing == fact.thing)
   )
-  light: Light = if event.needs.any(fact => fact.kind == :mishap) { :dusk } else { :night }
+  light = light_of(event, light_before)
   Shot { ..Shot(light, bystanders.map(mark) + cast, framing(cast)), noise: cues.noise(event) }
 }
 
@@ -192,7 +199,7 @@ pub fn climax(event: Event, before: [Fact]) -> Shot {
 pub fn illustration(event: Event) -> Shot {
   prove do_all_needs_fit
   prove every other: Event { Event.all.has(other) }
-  climax(event, with_setting(event.needs))
+  climax(event, with_setting(event.needs), :dusk)
 }
 
 // The build works this out, so that the prover needn't go through the table.
