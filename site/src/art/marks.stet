@@ -42,6 +42,12 @@ pub fn mark(fact: Fact) -> Pose {
   Pose { fact, x, y, percent, tilt, is_mirrored: fact == :goat_in_car }
 }
 
+// A mishap's mark is where the sandwich, kite, ball or sneeze goes. Pip herself stays here, beside
+// the riverbed.
+pub fn pip_during(mishap: Fact) -> Pose {
+  Pose { fact: mishap, x: 670, y: 792, percent: 110, tilt: 0 }
+}
+
 table spot(fact: Fact) -> (Int, Int, Int, Int) {
   :piano_in_hall                             => (813, 568, 38, 0)
   :piano_in_square                           => (800, 690, 85, 0)

@@ -1,10 +1,10 @@
 // Draws a shot. When the shot changes, CSS carries everything to its new place.
 import ../rules/facts { Fact }
 import ./camera { stage_height, stage_width }
-import ./marks { Pose }
+import ./marks { Pose, pip_during }
 import ./people { Mayor, Pip, Rivals }
 import ./props
-import ./shot { Shot, is_afloat, pip }
+import ./shot { Shot, is_afloat }
 import ./town
 
 pub view Picture(shot: Shot, ...svg) {
@@ -19,8 +19,10 @@ pub view Picture(shot: Shot, ...svg) {
       <town.Puddles/>
       <town.Nightfall/>
       <town.Flood is_up={shot.is_flooded()}/>
-      if shot.poses.any(pose => pose.fact.kind == :mishap) {
-        <g class="actor" transform="translate({pip.x} {pip.y}) scale(1.1)"><Pip/></g>
+      if shot.poses.first_where(pose => pose.fact.kind == :mishap) is some(mishap) {
+        pip = pip_during(mishap.fact)
+        scale = F64(pip.percent) / 100.0
+        <g class="actor" transform="translate({pip.x} {pip.y}) scale({scale})"><Pip/></g>
       }
       // A thing keeps its element from shot to shot.
       for pose in shot.poses key pose.fact.thing { <Actor pose={pose}/> }

@@ -6,7 +6,7 @@ import ../rules/timeline { is_needed }
 import ../rules/world { World }
 import ./camera { Camera, framing }
 import ./cues
-import ./marks { Pose, is_one_pose_each, mark }
+import ./marks { Pose, is_one_pose_each, mark, pip_during }
 
 pub type Light = dusk | night | morning
 
@@ -168,7 +168,7 @@ pub fn close_up(fact: Fact) -> Shot {
   claim fact.kind == :ordinary or draws(result, fact)
 
   subjects: List<Pose> = if fact.kind == :mishap {
-    [mark(fact), pip, riverbed]
+    [mark(fact), pip_during(fact), riverbed]
   } else {
     [mark(fact)]
   }
@@ -207,9 +207,6 @@ const do_all_needs_fit = Event.all.all(event => fit_one_picture(event.needs))
 
 // A mishap is framed with the dry riverbed in view.
 const riverbed = Pose { fact: :river_dry, x: 720, y: 850, percent: 100, tilt: 0 }
-
-// Pip stays here, beside the riverbed, wherever her mishap goes.
-pub const pip = Pose { fact: :sneeze, x: 670, y: 792, percent: 120, tilt: 0 }
 
 test "the goat is never shown in the car without the car" {
   cars = tableau([:goat_in_car, :flood]).poses.filter(pose => pose.fact.thing == :car)
