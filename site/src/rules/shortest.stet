@@ -31,6 +31,7 @@ pub fn find_shortest(chosen: [Event], mishap: Fact, to_beat: Int) -> List<Event>
     not needs_another_mishap(cause, mishap) and not chosen.has(cause)
   }
 
+  // Every solution has one of these, so it's enough to try them.
   prove every night: List<Event> {
     if is_solution_for(night, chosen, mishap) {
       any cause in fewest { night.has(cause) }
@@ -39,6 +40,7 @@ pub fn find_shortest(chosen: [Event], mishap: Fact, to_beat: Int) -> List<Event>
 
   var best: List<Event>? = none
   for at, cause in fewest {
+    // The best so far is a solution, and none that has a cause already tried is shorter.
     invariant if best is some(found) {
       is_solution_for(found, chosen, mishap) and found.size < to_beat
     }

@@ -61,8 +61,5 @@ pub proof fn solutions_are_the_whole_nights(night: [Event], chosen: [Event], mis
     needs_one_mishap(night, mishap)
   } else if is_solution_for(night, chosen, mishap) {
     solution_is_a_whole_night(night)
-    prove every other: Fact {
-      if is_whole_night_from(night, other) { other == mishap }
-    }
   }
 }

@@ -121,7 +121,6 @@ proof fn solution_is_in_place(night: [Event]) {
 
   prove every fact in morning { holds_after(night, night.size, fact) } by {
     all_are_sensible()
-    prove is_needed(night, fact)
 
     // No event needs a fact of the morning, so none uses it up.
     holds_until_used(night, night.size, fact)
