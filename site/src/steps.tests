@@ -2,6 +2,8 @@
 import test_tabs { BoundingBox, BrowserTab, css, open_blank_tab }
 import ./rules/facts { Fact }
 
+pub const readme: [u8] = embed "../../README.md"
+
 pub const kite_tale =
   "/?tale=life_raft-mother-cloudburst-lantern-clean_sweep-floating_gate-reflection-salute"
 

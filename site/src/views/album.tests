@@ -1,5 +1,5 @@
 import test_tabs { BrowserTab, css, open_tab }
-import ../steps { explain, kite_tale, listed, scores, watch_kite_tale }
+import ../steps { explain, kite_tale, listed, readme, scores, watch_kite_tale }
 
 with test_tabs
 
@@ -147,8 +147,6 @@ test "a starred tale outlasts an entry that strains the JSON reader" {
   finish_with_salute(tab)
   expect scores(tab, 2) == ["Not yet told", "8 causes ★", "Not yet told", "8 causes ★"]
 }
-
-const readme: [u8] = embed "../../../README.md"
 
 test "a spoiled album shows as an empty one, and is then kept under a name that the README gives" {
   set_time_limit(120s)
