@@ -7,7 +7,7 @@ button, .cork { scroll-margin-block: 0.5rem }
 /* For the board's arrows, which are this wide. */
 .cork { scroll-padding-inline: 2.5rem }
 
-/* Beside the stage, the panel scrolls by itself. This is for what's just above the thing shown. */
+/* Beside the stage, the panel scrolls by itself. This is for the link above its heading. */
 @media (width >= 56rem) {
   .panel { scroll-padding-top: 3rem }
 }

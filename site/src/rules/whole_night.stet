@@ -3,12 +3,12 @@
 // That's what the player is promised. The searches look for a "solution" instead, which they can
 // check a pair of events at a time. The lemma at the foot shows that the two are the same.
 //
-// | The list is a night                | As promised           | As searched for    |
-// |------------------------------------|-----------------------|--------------------|
-// | of any kind                        | `is_whole_night`      | `is_solution`      |
-// | from a given mishap                | `is_whole_night_from` |                    |
-// | with the chosen events             |                       | `is_solution_with` |
-// | for both that mishap and those     | `is_whole_night_for`  | `is_solution_for`  |
+// | What else is asked of the night | As promised           | As searched for    |
+// |---------------------------------|-----------------------|--------------------|
+// | Nothing                         | `is_whole_night`      | `is_solution`      |
+// | It begins with a given mishap   | `is_whole_night_from` |                    |
+// | It has the chosen events        |                       | `is_solution_with` |
+// | Both                            | `is_whole_night_for`  | `is_solution_for`  |
 import ./events { Event, all_are_sensible }
 import ./facts { Fact, mishaps_are_pips, morning }
 import ./pairs { are_agreed, are_at_odds, is_sorted, must_precede, needs_another_mishap, uses_up }
